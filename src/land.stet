@@ -1,0 +1,82 @@
+// The river, the landing, the fields, and the ways that the player lays over them.
+import random
+import ./grid { Cell, cell_count }
+
+// People can pass through a way, and stop at any cell that isn't open water. `minutes` is the time
+// that it takes to step into a cell, which for a field is the walk to a building's door.
+pub table Ground | is_way: Bool | takes_carts: Bool | is_wet: Bool | minutes: Int {
+  field          | false        | true              | false        | 1
+  river          | false        | false             | true         | 1
+  landing        | true         | true              | false        | 1
+  road           | true         | true              | false        | 1
+  bridge         | true         | true              | true         | 1
+  footpath       | true         | false             | false        | 2
+}
+
+// What the player can do to a cell.
+pub type Work = road | bridge | footpath | removal
+
+pub table Refusal | message: Str {
+  needs_bridge    | "Only a bridge can cross the river."
+  needs_river     | "A bridge has to stand in the river."
+  is_landing      | "The landing stays where it is."
+  nothing_there   | "There's no way here to take up."
+}
+
+// Returns the ground as the work would leave it.
+pub fn after_work(ground: Ground, work: Work) -> Ground {
+  // The river is never filled in or dug wider, and the landing is never lost or copied.
+  claim if succeeds {
+    result.is_wet == ground.is_wet and ground != :landing and result != :landing
+  }
+
+  if ground is :landing { fail Refusal.is_landing }
+  match work {
+    :road | :footpath if ground.is_wet => fail Refusal.needs_bridge
+    :road => :road
+    :footpath => :footpath
+    :bridge if not ground.is_wet => fail Refusal.needs_river
+    :bridge => :bridge
+    :removal if not ground.is_way => fail Refusal.nothing_there
+    :removal => if ground.is_wet { :river } else { :field }
+  }
+}
+
+pub type Land { pub readonly grounds: [Ground; cell_count], pub readonly landing: Cell }
+  claim @grounds[@landing] == :landing
+
+// Makes a river that winds from north to south, with the landing halfway down its west bank.
+pub fn Land.new(seed: Int) -> Land {
+  var rng = random.new(seed), grounds = [Ground.field; cell_count], landing: Cell = 0
+  phase = rng.float() * 6.0
+  swing = 2.0 + rng.float() * 2.0
+  wavelength = 3.5 + rng.float() * 2.0
+  for row in 0..grid.rows {
+    bend = swing * (phase + F64(row) / wavelength).sin()
+    first = (18.0 + bend).round().to_int_clamped(1, grid.columns - 3)
+    for column in first..first + 3 { grounds[row * grid.columns + column] = :river }
+    if row == grid.rows / 2 { landing = row * grid.columns + first - 1 }
+  }
+
+  Land.of(grounds, landing)
+}
+
+pub fn Land.of(take grounds: [Ground; cell_count], landing: Cell) -> Land {
+  grounds[landing] = :landing
+  Land { grounds, landing }
+}
+
+pub fn Land.lay(edit self, cell: Cell, work: Work) {
+  claim every other: Cell { other == cell or @grounds[other] == (old @grounds)[other] }
+  claim @grounds[cell].is_wet == (old @grounds)[cell].is_wet and @landing == old @landing
+  claim if fails { self == old self }
+
+  @grounds[cell] = after_work(@grounds[cell], work)
+}
+
+// Returns whether a cell has that kind of ground on one of its four sides.
+pub fn Land.touches(self, cell: Cell, ground: Ground) -> Bool {
+  grid.Direction.all.any(
+    side => grid.neighbor(cell, side) is some(next) and @grounds[next] == ground
+  )
+}
