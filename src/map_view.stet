@@ -1,0 +1,32 @@
+// Draws as much of the map as fits, around the cursor.
+import extra/tui { Frame, Style }
+import ./app { App }
+import ./grid { Cell }
+import ./tiles { Tile, tile_width }
+
+const cursor_style = Style { color: :rgb(255, 255, 255), background: :rgb(0, 0, 0), reverse: true }
+
+pub fn draw(edit frame: Frame, state: App) {
+  left = first_visible(grid.column_of(state.cursor), frame.columns / tile_width, grid.columns)
+  top = first_visible(grid.row_of(state.cursor), frame.rows, grid.rows)
+  for cell in 0..grid.cell_count {
+    shown = tile_at(state, cell)
+    column = (grid.column_of(cell) - left) * tile_width
+    frame.put(column, grid.row_of(cell) - top, shown.text, shown.style)
+  }
+}
+
+// Centers the cursor, but doesn't scroll past either end.
+fn first_visible(cursor: Int, visible: Int, total: Int) -> Int {
+  (cursor - visible / 2).clamp(0, max(total - visible, 0))
+}
+
+expect first_visible(3, 20, 40) == 0 and first_visible(25, 20, 40) == 15
+expect first_visible(39, 20, 40) == 20 and first_visible(39, 90, 40) == 0
+
+fn tile_at(state: App, cell: Cell) -> Tile {
+  shown = tiles.ground_tile(state.land, cell)
+
+  // The cursor is in reverse video, so that it shows on a terminal with no colors.
+  if cell == state.cursor { Tile { ..shown, style: cursor_style } } else { shown }
+}

@@ -1,0 +1,50 @@
+// How each cell of the map looks. A tile is two columns wide, which makes it about square.
+import extra/tui { Color, Style }
+import ./grid { Cell, Direction }
+import ./land { Land }
+
+pub const tile_width = 2
+
+pub data Tile { text: Text, style: Style }
+
+pub fn tile(text: Str, color: Color, background: Color) -> Tile {
+  Tile { text, style: Style { color, background } }
+}
+
+const grass: Color = :rgb(58, 84, 48)
+const tuft: Color = :rgb(84, 114, 66)
+const water: Color = :rgb(36, 84, 140)
+const ripple: Color = :rgb(96, 150, 205)
+const gravel: Color = :rgb(232, 218, 180)
+const timber: Color = :rgb(120, 78, 40)
+
+// Lines for every way that a cell can be joined to its neighbors. See `junction` for the order.
+const road_lines = "•╹╺┗╻┃┏┣╸┛━┻┓┫┳╋"
+const bridge_lines = "═║═╚║║╔╠═╝═╩╗╣╦╬"
+const footpath_lines = "·╵╶╰╷┆╭├╴╯┄┴╮┤┬┼"
+
+pub fn ground_tile(map: Land, cell: Cell) -> Tile {
+  match map.grounds[cell] {
+    :field => tile(texture(cell, ["  ", "  ", "  ", ", ", " '", "  ", " ."]), tuft, grass)
+    :river => tile(texture(cell, ["~ ", " ~", "~~"]), ripple, water)
+    :landing => tile("◆◆", :rgb(255, 255, 255), timber)
+    :road => tile(junction(map, cell, road_lines, "━"), gravel, grass)
+    :bridge => tile(junction(map, cell, bridge_lines, "═"), gravel, water)
+    :footpath => tile(junction(map, cell, footpath_lines, "┄"), gravel, grass)
+  }
+}
+
+// Scatters the marks, so that open ground doesn't look like a grid.
+fn texture(cell: Cell, marks: [Str]) -> Text {
+  marks[((u32(cell) *% u32(cell) *% 2_654_435_761) >> 16) % marks.size]
+}
+
+fn junction(map: Land, cell: Cell, lines: Str, eastward: Str) -> Text {
+  // North adds 1, east 2, south 4 and west 8.
+  shape = Direction.all.sum(side => if is_joined(map, cell, side) { 1 << Int(side) } else { 0 })
+  "{lines.char_list()[shape]}{if is_joined(map, cell, :east) { eastward } else { " " }}"
+}
+
+fn is_joined(map: Land, cell: Cell, side: Direction) -> Bool {
+  grid.neighbor(cell, side) is some(next) and map.grounds[next].is_way
+}
