@@ -1,0 +1,107 @@
+// Sells vacant plots to their highest bidders.
+import ./grid { Cell }
+import ./tenants { Tenant }
+
+// `amount` is a yearly rent, in pounds.
+pub data Bid { bidder: Tenant, amount: Int }
+
+pub data Lot { plot: Cell, bids: List<Bid> }
+
+// The losing bids run from the highest to the lowest.
+pub type Sale { pub readonly plot: Cell, pub readonly winner: Bid, pub readonly losers: List<Bid> }
+  claim every loser in @losers { loser.amount <= @winner.amount }
+
+// Returns none if nobody bid. Of equal bids, the one that was made first wins.
+pub fn sell(lot: Lot) -> Sale? {
+  claim (result is none) == lot.bids.is_empty()
+
+  // No bid is lost, changed or made up.
+  claim if result is some(sale) {
+    sale.plot == lot.plot and is_permutation([sale.winner] + sale.losers, lot.bids)
+  }
+
+  var ranked = copy lot.bids
+  ranked.sort_with((a, b) => a.amount > b.amount)
+  if ranked.is_empty() { return none }
+  Sale { plot: lot.plot, winner: ranked[0], losers: copy ranked[1..] }
+}
+
+// Sells the lots one at a time, starting with the one that has the highest bid. Each bidder wants
+// one plot, so a winner's other bids are withdrawn.
+pub fn sell_all(lots: [Lot]) -> List<Sale> {
+  require every i in 0..lots.size {
+    every j in 0..i { lots[i].plot != lots[j].plot }
+  }
+
+  // Nobody wins twice.
+  claim every i in 0..result.size {
+    every j in 0..i { result[i].winner.bidder.id != result[j].winner.bidder.id }
+  }
+
+  // No bid is overlooked.
+  claim every lot in lots {
+    every bid in lot.bids { is_answered(result, lot.plot, bid) }
+  }
+
+  var open = copy lots, sales = List<Sale>()
+  loop {
+    invariant open.size == lots.size and every i in 0..lots.size { open[i].plot == lots[i].plot }
+    invariant every i in 0..sales.size {
+      every j in 0..i { sales[i].winner.bidder.id != sales[j].winner.bidder.id }
+    }
+
+    invariant every lot in open {
+      every bid in lot.bids {
+        every sale in sales {
+          sale.plot != lot.plot and sale.winner.bidder.id != bid.bidder.id
+        }
+      }
+    }
+
+    invariant every i in 0..lots.size {
+      every bid in lots[i].bids {
+        open[i].bids.has(bid) or is_answered(sales, lots[i].plot, bid)
+      }
+    }
+
+    next = most_wanted(open) else break
+    sale = sell(open[next]) else panic("the most wanted lot has a bid")
+    open = open.map(lot => still_open(lot, sale))
+    sales.push(sale)
+  }
+
+  sales
+}
+
+// Either the bidder won a plot no later than this one was sold, or this bid is among its losers.
+spec fn is_answered(sales: [Sale], plot: Cell, bid: Bid) -> Bool {
+  any i in 0..sales.size {
+    (sales[i].winner.bidder.id == bid.bidder.id
+        or (sales[i].plot == plot and sales[i].losers.has(bid)))
+      and every j in 0..i { sales[j].plot != plot }
+  }
+}
+
+// Returns none if no lot has a bid.
+fn most_wanted(lots: [Lot]) -> Size? {
+  claim if result is some(at) {
+    at < lots.size
+  } else {
+    every lot in lots { lot.bids.is_empty() }
+  }
+
+  var best: (Size, Int)? = none
+  for at, lot in lots {
+    for bid in lot.bids {
+      if best is not some((_, amount)) or bid.amount > amount { best = (at, bid.amount) }
+    }
+  }
+
+  best?.0
+}
+
+// Returns the lot with only the bids that still stand after a sale.
+fn still_open(lot: Lot, sale: Sale) -> Lot {
+  bids = lot.bids.filter(bid => lot.plot != sale.plot and bid.bidder.id != sale.winner.bidder.id)
+  Lot { plot: lot.plot, bids }
+}
