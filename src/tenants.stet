@@ -81,8 +81,8 @@ pub fn Tenant.use(self) -> Use {
 }
 
 // Nobody lives in a shop or a workshop.
-pub fn Tenant.people(self) -> Size {
-  if @profile.kind is :household(_, people) { people } else { 0 }
+pub fn Profile.people(self) -> Size {
+  if @kind is :household(_, people) { people } else { 0 }
 }
 
 pub fn Tenant.name(self) -> Text {
@@ -100,7 +100,7 @@ test "a newcomer is of the use that was asked for, and only a household has peop
 ) {
   var rng = random.new(seed)
   tenant = Tenant { id: 0, profile: newcomer(use, edit rng) }
-  expect tenant.use() == use and (tenant.people() > 0) == (use is :home)
+  expect tenant.use() == use and (tenant.profile.people() > 0) == (use is :home)
 }
 
 expect Tenant { id: 0, profile: Profile { kind: :shop(:inn), surname: 0, luck: 0 } }.name()
