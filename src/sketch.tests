@@ -1,6 +1,10 @@
 // Helpers for tests, which draw a small land in the top left corner of the map.
 import ./grid { Cell }
+import ./auction { Bid, Lot }
 import ./land { Ground, Land }
+import ./register { Register }
+import ./survey { Survey }
+import ./tenants { Kind, Profile, Use }
 
 pub fn at(column: Int, row: Int) -> Cell {
   grid.cell_at(column, row) else panic("it's off the map")
@@ -24,3 +28,38 @@ pub fn land_of(lines: [Str]) -> Land {
 
   Land.of(grounds, landing)
 }
+
+pub fn profile_of(use: Use) -> Profile {
+  kind: Kind = match use {
+    :home => :household(:laborer, 3)
+    :shop => :shop(:inn)
+    :workshop => :workshop(:smithy)
+  }
+
+  Profile { kind, surname: 0, luck: 0 }
+}
+
+// H is a home, S a shop and W a workshop. They arrive in reading order, and each pays £20.
+pub fn register_of(lines: [Str]) -> Register {
+  var book = Register()
+  for row, line in lines {
+    for column, mark in line.bytes {
+      use: Use = match mark {
+        'H' => :home
+        'S' => :shop
+        'W' => :workshop
+        else => continue
+      }
+
+      bid = Bid { bidder: book.invite(profile_of(use)), amount: 20 }
+      book.settle(
+        auction.sell(Lot { plot: at(column, row), bids: [bid] }) else panic("unsold"),
+        1800,
+      )
+    }
+  }
+
+  book
+}
+
+pub fn survey_of(lines: [Str]) -> Survey { Survey(land_of(lines), register_of(lines)) }

@@ -1,10 +1,11 @@
 // The households, shops and workshops that bid for plots.
 import random { Rng }
 
-pub table Use | noun: Str {
-  home        | "home"
-  shop        | "shop"
-  workshop    | "workshop"
+// `jobs` is the number of households that it employs.
+pub table Use | jobs: Size {
+  home        | 0
+  shop        | 1
+  workshop    | 4
 }
 
 // `means` is the yearly rent that such a household can afford, and `per_minute` what it would give

@@ -1,0 +1,102 @@
+// What follows from the ways and the tenants: who works where, how they get there, and what's near
+// each plot. It's worked out afresh after every change.
+import ./grid { Cell, cell_count }
+import ./land { Land }
+import ./register { Register }
+import ./routes { Routes }
+import ./tenants { Use }
+
+const landing_jobs = 8
+
+// How many minutes' walk counts as near. Across the street is 2, and next door is 3.
+const shopping_minutes = 6
+const neighbor_minutes = 4
+
+pub data Workplace { plot: Cell, routes: Routes, openings: Size }
+
+// `path` runs from the home to the workplace.
+pub data Commute { workplace: Cell, minutes: Size, path: List<Cell> }
+
+// What's within a short walk of a plot, apart from the plot itself.
+pub data Surroundings {
+  has_shop: Bool = false,
+  workshops: Size = 0,
+  tenants: Size = 0,
+  total_rent: Int = 0,
+}
+
+pub data Survey {
+  walks: Routes,  // from the landing
+  hauls: Routes,  // from the landing, by cart
+  workplaces: List<Workplace>,
+  commutes: [Commute?; cell_count],
+  surroundings: [Surroundings; cell_count],
+}
+
+pub fn Survey.new(map: Land, book: Register) -> Survey {
+  walks = Routes(map, :foot, map.landing)
+  var workplaces: List<Workplace> = [
+    Workplace { plot: map.landing, routes: walks, openings: landing_jobs },
+  ]
+  var surroundings = [Surroundings {}; cell_count]
+  for plot, tenancy in book.tenancies {
+    held = tenancy else continue
+    use = held.tenant().use()
+    routes = Routes(map, :foot, plot)
+    for cell, edit near in surroundings {
+      minutes = routes.minutes(cell) else continue
+      if cell != plot { near.add(use, held.rent, minutes) }
+    }
+
+    if use.jobs > 0 {
+      workplaces.push(Workplace { plot, routes, openings: use.jobs })
+    }
+  }
+
+  commutes = fill_jobs(edit workplaces, book)
+  Survey { walks, hauls: Routes(map, :cart, map.landing), workplaces, commutes, surroundings }
+}
+
+fn Surroundings.add(edit self, use: Use, rent: Int, minutes: Size) {
+  if use is :shop and minutes <= shopping_minutes { @has_shop = true }
+  if minutes > neighbor_minutes { return }
+  if use is :workshop { @workshops += 1 }
+  @tenants += 1
+  @total_rent += rent
+}
+
+// Matches households with jobs, the shortest commute first. Of two that are as near, the household
+// that came to town earlier gets the job.
+fn fill_jobs(edit workplaces: [Workplace], book: Register) -> [Commute?; cell_count] {
+  var pairs = List<(Size, Size, Cell, Size)>()
+  for home in 0..cell_count {
+    tenant = book.tenant(home) else continue
+    if tenant.use() is not :home { continue }
+    for at, workplace in workplaces {
+      if workplace.routes.minutes(home) is some(minutes) {
+        pairs.push((minutes, tenant.id, home, at))
+      }
+    }
+  }
+
+  pairs.sort()
+  var commutes: [Commute?; cell_count] = [none; cell_count]
+  for (minutes, _, home, at) in pairs {
+    edit workplace = workplaces[at]
+    if commutes[home] is not none or workplace.openings == 0 { continue }
+    workplace.openings -= 1
+    commutes[home] = Commute {
+      workplace: workplace.plot,
+      minutes,
+      path: workplace.routes.path_back(home),
+    }
+  }
+
+  commutes
+}
+
+pub fn Survey.workplace(self, plot: Cell) -> read Workplace? {
+  @workplaces.first_where(workplace => workplace.plot == plot)
+}
+
+pub fn Survey.open_jobs(self) -> Int { @workplaces.sum(workplace => workplace.openings) }

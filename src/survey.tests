@@ -1,0 +1,28 @@
+import ./sketch { at, survey_of }
+
+test "a household takes the job that's nearest by road, and not the one just over the river" {
+  found = survey_of(["L###H~W", "...#.~#", "...##=#"])
+  expect found.commutes[at(4, 0)]
+    == Commute { workplace: at(0, 0), minutes: 4, path: [4, 3, 2, 1, 0] }
+  expect found.open_jobs() == 7 + 4
+}
+
+test "a job goes to the nearer household, and the other goes farther" {
+  found = survey_of(["L########", ".....H.HS"])
+  expect found.commutes[at(7, 1)]?.workplace == at(8, 1)
+  expect found.commutes[at(5, 1)]?.workplace == at(0, 0)
+}
+
+test "a household has no job if it's cut off, or if they're all taken" {
+  expect survey_of(["L#.#H"]).commutes[at(4, 0)] is none
+
+  found = survey_of(["L#########", ".HHHHHHHHH"])
+  expect found.commutes[at(8, 1)] is not none and found.commutes[at(9, 1)] is none
+  expect found.open_jobs() == 0
+}
+
+test "neighbors are those who are near on foot, and not those over the back fence" {
+  found = survey_of(["L########", ".WH.....S", ".W.......", "###"])
+  expect found.surroundings[at(2, 1)] == Surroundings { workshops: 1, tenants: 1, total_rent: 20 }
+  expect found.surroundings[at(4, 1)].has_shop and not found.surroundings[at(3, 1)].has_shop
+}
