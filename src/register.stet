@@ -1,7 +1,7 @@
 // Who lives and works on each plot, who is looking for one, and how many have come and gone.
 import ./auction { Sale }
 import ./grid { Cell, cell_count }
-import ./tenants { Profile, Tenant }
+import ./tenants { Profile, Tenant, Use }
 
 // The tenant is whoever won the sale. The sale is shared, since its bids never change and the
 // interface copies the town at every key.
@@ -56,6 +56,12 @@ pub fn Register.population(self) -> Int {
 }
 
 pub fn Register.tenant(self, plot: Cell) -> Tenant? { @tenancies[plot]?.tenant() }
+
+pub fn Register.has(self, plot: Cell, use: Use) -> Bool { @tenant(plot)?.use() == use }
+
+pub fn Register.count(self, use: Use) -> Size {
+  @tenancies.count(tenancy => tenancy?.tenant().use() == use)
+}
 
 // Lets a newcomer bid.
 pub fn Register.invite(edit self, profile: Profile) -> Tenant {

@@ -8,6 +8,9 @@ import ./tenants { Use }
 
 const landing_jobs = 8
 
+// What one household's custom is worth in a year, to all of the shops on its way to work.
+const spending_pence = 500
+
 // How many minutes' walk counts as near. Across the street is 2, and next door is 3.
 const shopping_minutes = 6
 const neighbor_minutes = 4
@@ -25,12 +28,18 @@ pub data Surroundings {
   total_rent: Int = 0,
 }
 
+// The households that pass a plot's door on their way to work. Each divides its spending evenly
+// among the shops that it passes, and `pence` is what a shop on this plot gets, or would get.
+pub data Custom { passers: Size = 0, pence: Int = 0 }
+
 pub data Survey {
   walks: Routes,  // from the landing
   hauls: Routes,  // from the landing, by cart
   workplaces: List<Workplace>,
   commutes: [Commute?; cell_count],
   surroundings: [Surroundings; cell_count],
+  custom: [Custom; cell_count],
+  traffic: [Size; cell_count],  // the commutes that use each way
 }
 
 pub fn Survey.new(map: Land, book: Register) -> Survey {
@@ -54,7 +63,15 @@ pub fn Survey.new(map: Land, book: Register) -> Survey {
   }
 
   commutes = fill_jobs(edit workplaces, book)
-  Survey { walks, hauls: Routes(map, :cart, map.landing), workplaces, commutes, surroundings }
+  Survey {
+    walks,
+    hauls: Routes(map, :cart, map.landing),
+    workplaces,
+    commutes,
+    surroundings,
+    custom: count_custom(map, book, commutes),
+    traffic: count_traffic(map, commutes),
+  }
 }
 
 fn Surroundings.add(edit self, use: Use, rent: Int, minutes: Size) {
@@ -93,6 +110,47 @@ fn fill_jobs(edit workplaces: [Workplace], book: Register) -> [Commute?; cell_co
   }
 
   commutes
+}
+
+fn count_traffic(map: Land, commutes: [Commute?]) -> [Size; cell_count] {
+  var traffic: [Size; cell_count] = [0; cell_count]
+  for commute in commutes {
+    if commute is some(daily) {
+      for cell in daily.path {
+        if map.grounds[cell].is_way { traffic[cell] += 1 }
+      }
+    }
+  }
+
+  traffic
+}
+
+fn count_custom(map: Land, book: Register, commutes: [Commute?]) -> [Custom; cell_count] {
+  var custom = [Custom {}; cell_count]
+  for commute in commutes {
+    daily = commute else continue
+    doors = doors_along(map, daily.path)
+    shops = doors.count(plot => book.has(plot, :shop))
+    for plot in doors {
+      custom[plot].passers += 1
+      custom[plot].pence += spending_pence / if book.has(plot, :shop) { shops } else { shops + 1 }
+    }
+  }
+
+  custom
+}
+
+// Returns the plots that open onto the ways of a path.
+fn doors_along(map: Land, path: [Cell]) -> Set<Cell> {
+  var doors = Set<Cell>()
+  for cell in path {
+    if not map.grounds[cell].is_way { continue }
+    for next in grid.neighbors(cell) {
+      if map.grounds[next] is :field { _ = doors.add(next) }
+    }
+  }
+
+  doors
 }
 
 pub fn Survey.workplace(self, plot: Cell) -> read Workplace? {

@@ -26,3 +26,21 @@ test "neighbors are those who are near on foot, and not those over the back fenc
   expect found.surroundings[at(2, 1)] == Surroundings { workshops: 1, tenants: 1, total_rent: 20 }
   expect found.surroundings[at(4, 1)].has_shop and not found.surroundings[at(3, 1)].has_shop
 }
+
+test "only those who walk past a plot are its customers" {
+  found = survey_of(["L######", "..H.H.."])
+  expect found.custom[at(1, 1)] == Custom { passers: 2, pence: 1000 }
+  expect found.custom[at(3, 1)] == Custom { passers: 1, pence: 500 }
+  expect found.custom[at(5, 1)] == Custom {}
+  expect found.traffic[..7] == [2, 2, 2, 1, 1, 0, 0]
+}
+
+test "a plot on a corner counts each passer once" {
+  expect survey_of(["L##", "..#", "..#", "..H"]).custom[at(1, 1)].passers == 1
+}
+
+test "shops share the spending of those who pass them" {
+  // The nearer household works in the shop, and both pass it.
+  found = survey_of(["L######", "..S.HH."])
+  expect found.custom[at(2, 1)].pence == 1000 and found.custom[at(3, 1)].pence == 500
+}
