@@ -1,0 +1,93 @@
+// What a plot is worth to each kind of tenant, which is what they bid for it.
+import ./grid { Cell }
+import ./land { Land }
+import ./routes { Routes }
+import ./survey { Survey }
+import ./tenants { Profile, Standing }
+
+// What a field earns in a year. A lower bid isn't taken.
+pub const farm_rent = 8
+
+const moving_cost = 4
+const shop_overhead = 10
+const goods_price = 62
+const haul_per_minute = 2
+
+pub table Factor | label: Str {
+  means          | "Can afford"
+  commute        | "Walk to work"
+  shops          | "A shop nearby"
+  river          | "On the river"
+  quiet          | "A quiet lane"
+  smoke          | "Workshop smoke"
+  custom         | "Passing customers"
+  overhead       | "Stock and wages"
+  goods          | "Goods shipped"
+  haul           | "Carting to landing"
+  dear_ground    | "Dear ground"
+  labor          | "Hands are scarce"
+  rivals         | "Rival workshops"
+  moving         | "Moving in"
+}
+
+// An appraisal is a list of these, so that the player can see the reasons for a bid.
+pub data Term { factor: Factor, pounds: Int }
+
+pub fn total(terms: [Term]) -> Int { terms.sum(term => term.pounds) }
+
+// `trade` is how far the price of goods on the river is above its usual level.
+pub data Market { map: read Land, survey: read Survey, trade: Int, open_jobs: Int, workshops: Int }
+
+// `work` has the routes from a household's workplace, and `plot` is the one that it has or just
+// had.
+pub data Prospect { profile: Profile, work: read Routes?, plot: Cell? }
+
+// Returns none if the plot is of no use at any rent, because a route that's needed doesn't exist.
+pub fn Market.appraise(self, prospect: Prospect, plot: Cell) -> List<Term>? {
+  // Everyone comes by way of the landing.
+  claim if @survey.walks.minutes(plot) is none { result is none }
+
+  if @survey.walks.minutes(plot) is none { return none }
+  luck = prospect.profile.luck
+  var terms = match prospect.profile.kind {
+    :household(standing, _) => @as_home(standing, luck, try prospect.work?.minutes(plot), plot)
+    :shop(_) => @as_shop(luck, plot)
+    :workshop(_) => @as_workshop(luck, try @survey.hauls.minutes(plot), plot)
+  }
+
+  if prospect.plot != plot { terms.push(term(:moving, -moving_cost)) }
+  terms.retain(each => each.pounds != 0)
+  terms
+}
+
+fn term(factor: Factor, pounds: Int) -> Term { Term { factor, pounds } }
+
+fn Market.as_home(self, standing: Standing, luck: Int, commute: Size, plot: Cell) -> List<Term> {
+  near = @survey.surroundings[plot]
+  is_quiet = not @map.touches(plot, :road) and @map.touches(plot, :footpath)
+  [
+    term(:means, standing.means + luck),
+    term(:commute, -standing.per_minute * commute),
+    term(:shops, if near.has_shop { 4 } else { 0 }),
+    term(:river, if @map.touches(plot, :river) { 2 * standing.taste } else { 0 }),
+    term(:quiet, if is_quiet { 2 * standing.taste } else { 0 }),
+    term(:smoke, -2 * standing.taste * near.workshops),
+  ]
+}
+
+fn Market.as_shop(self, luck: Int, plot: Cell) -> List<Term> {
+  [term(:custom, @survey.custom[plot].pence / 100), term(:overhead, luck - shop_overhead)]
+}
+
+// A workshop needs a yard, which costs more where the neighbors pay more.
+fn Market.as_workshop(self, luck: Int, haul: Size, plot: Cell) -> List<Term> {
+  near = @survey.surroundings[plot]
+  going_rent = if near.tenants == 0 { farm_rent } else { near.total_rent / near.tenants }
+  [
+    term(:goods, goods_price + @trade + luck),
+    term(:haul, -haul_per_minute * haul),
+    term(:dear_ground, -going_rent / 3),
+    term(:labor, -@open_jobs / 2),
+    term(:rivals, -@workshops / 8),
+  ]
+}
