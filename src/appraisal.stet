@@ -42,6 +42,14 @@ pub data Market { map: read Land, survey: read Survey, trade: Int, open_jobs: In
 // had.
 pub data Prospect { profile: Profile, work: read Routes?, plot: Cell? }
 
+pub fn Market.prospect(self, profile: Profile, workplace: Cell?, plot: Cell?) -> Prospect {
+  if workplace is some(cell) and @survey.workplace(cell) is some(place) {
+    return Prospect { profile, work: place.routes, plot }
+  }
+
+  Prospect { profile, work: none, plot }
+}
+
 // Returns none if the plot is of no use at any rent, because a route that's needed doesn't exist.
 pub fn Market.appraise(self, prospect: Prospect, plot: Cell) -> List<Term>? {
   // Everyone comes by way of the landing.

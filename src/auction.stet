@@ -38,7 +38,11 @@ pub fn sell_all(lots: [Lot]) -> List<Sale> {
     every j in 0..i { result[i].winner.bidder.id != result[j].winner.bidder.id }
   }
 
-  // No bid is overlooked.
+  // No bid is made up, and none is overlooked.
+  claim every sale in result {
+    any lot in lots { is_from(sale, lot) }
+  }
+
   claim every lot in lots {
     every bid in lot.bids { is_answered(result, lot.plot, bid) }
   }
@@ -64,6 +68,14 @@ pub fn sell_all(lots: [Lot]) -> List<Sale> {
       }
     }
 
+    invariant every i in 0..lots.size {
+      every bid in open[i].bids { lots[i].bids.has(bid) }
+    }
+
+    invariant every sale in sales {
+      any lot in lots { is_from(sale, lot) }
+    }
+
     next = most_wanted(open) else break
     sale = sell(open[next]) else panic("the most wanted lot has a bid")
     open = open.map(lot => still_open(lot, sale))
@@ -71,6 +83,12 @@ pub fn sell_all(lots: [Lot]) -> List<Sale> {
   }
 
   sales
+}
+
+spec fn is_from(sale: Sale, lot: Lot) -> Bool {
+  sale.plot == lot.plot
+    and lot.bids.has(sale.winner)
+    and every bid in sale.losers { lot.bids.has(bid) }
 }
 
 // Either the bidder won a plot no later than this one was sold, or this bid is among its losers.
