@@ -10,8 +10,8 @@ pub const farm_rent = 8
 
 const moving_cost = 4
 const shop_overhead = 10
-const goods_price = 62
-const haul_per_minute = 2
+const goods_price = 76
+const haul_per_minute = 3
 
 pub table Factor | label: Str {
   means          | "Can afford"
@@ -19,7 +19,7 @@ pub table Factor | label: Str {
   shops          | "A shop nearby"
   river          | "On the river"
   quiet          | "A quiet lane"
-  smoke          | "Workshop smoke"
+  din            | "Workshops nearby"
   custom         | "Passing customers"
   overhead       | "Stock and wages"
   goods          | "Goods shipped"
@@ -68,6 +68,11 @@ pub fn Market.appraise(self, prospect: Prospect, plot: Cell) -> List<Term>? {
   terms
 }
 
+// Appraises a plot for the tenant who has it.
+pub fn Market.reappraise(self, profile: Profile, plot: Cell) -> List<Term>? {
+  @appraise(@prospect(profile, @survey.commutes[plot]?.workplace, plot), plot)
+}
+
 fn term(factor: Factor, pounds: Int) -> Term { Term { factor, pounds } }
 
 fn Market.as_home(self, standing: Standing, luck: Int, commute: Size, plot: Cell) -> List<Term> {
@@ -79,7 +84,7 @@ fn Market.as_home(self, standing: Standing, luck: Int, commute: Size, plot: Cell
     term(:shops, if near.has_shop { 4 } else { 0 }),
     term(:river, if @map.touches(plot, :river) { 2 * standing.taste } else { 0 }),
     term(:quiet, if is_quiet { 2 * standing.taste } else { 0 }),
-    term(:smoke, -2 * standing.taste * near.workshops),
+    term(:din, -(5 + 2 * standing.taste) * near.workshops),
   ]
 }
 
@@ -87,15 +92,13 @@ fn Market.as_shop(self, luck: Int, plot: Cell) -> List<Term> {
   [term(:custom, @survey.custom[plot].pence / 100), term(:overhead, luck - shop_overhead)]
 }
 
-// A workshop needs a yard, which costs more where the neighbors pay more.
+// A workshop needs a yard, which costs more the more that homes and shops pay nearby.
 fn Market.as_workshop(self, luck: Int, haul: Size, plot: Cell) -> List<Term> {
-  near = @survey.surroundings[plot]
-  going_rent = if near.tenants == 0 { farm_rent } else { near.total_rent / near.tenants }
   [
     term(:goods, goods_price + @trade + luck),
     term(:haul, -haul_per_minute * haul),
-    term(:dear_ground, -going_rent / 3),
-    term(:labor, -@open_jobs / 2),
+    term(:dear_ground, -@survey.surroundings[plot].going_rent() / 3),
+    term(:labor, -@open_jobs),
     term(:rivals, -@workshops / 8),
   ]
 }

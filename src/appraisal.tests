@@ -36,7 +36,7 @@ test "a household likes shops, the river and a quiet lane, and dislikes workshop
 
 test "a shop pays for passing customers" {
   lines = ["L########", "...HHH..."]
-  expect worth(:shop, lines, at(1, 1)) == 15 - 10 - 4
+  expect worth(:shop, lines, at(1, 1)) == 21 - 10 - 4
   expect worth(:shop, lines, at(7, 1)) == -10 - 4
 }
 

@@ -9,6 +9,10 @@ pub data Tenancy { sale: Frozen<Sale>, since: Int, rent: Int }
 
 pub fn Tenancy.tenant(self) -> Tenant { @sale.winner.bidder }
 
+// The year in which the plot goes back to auction. Leases run for 10 to 16 years, so that a street
+// that was built all at once doesn't change hands all at once.
+pub fn Tenancy.lease_end(self) -> Int { @since + 10 + @tenant().id % 7 }
+
 // A newcomer hasn't arrived until it has a plot. A seeker who has given one up is still a resident.
 pub data Seeker { profile: Profile, former_plot: Cell? }
 

@@ -9,7 +9,7 @@ import ./tenants { Use }
 const landing_jobs = 8
 
 // What one household's custom is worth in a year, to all of the shops on its way to work.
-const spending_pence = 500
+const spending_pence = 700
 
 // How many minutes' walk counts as near. Across the street is 2, and next door is 3.
 const shopping_minutes = 6
@@ -25,7 +25,7 @@ pub data Surroundings {
   has_shop: Bool = false,
   workshops: Size = 0,
   tenants: Size = 0,
-  total_rent: Int = 0,
+  rents: Int = 0,  // the total of the homes' and the shops'
 }
 
 // The households that pass a plot's door on their way to work. Each divides its spending evenly
@@ -77,9 +77,13 @@ pub fn Survey.new(map: Land, book: Register) -> Survey {
 fn Surroundings.add(edit self, use: Use, rent: Int, minutes: Size) {
   if use is :shop and minutes <= shopping_minutes { @has_shop = true }
   if minutes > neighbor_minutes { return }
-  if use is :workshop { @workshops += 1 }
+  if use is :workshop { @workshops += 1 } else { @rents += rent }
   @tenants += 1
-  @total_rent += rent
+}
+
+// The average rent nearby. A workshop adds nothing to it, so ground among workshops is cheap.
+pub fn Surroundings.going_rent(self) -> Int {
+  if @tenants == 0 { 0 } else { @rents / @tenants }
 }
 
 // Matches households with jobs, the shortest commute first. Of two that are as near, the household

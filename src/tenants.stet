@@ -5,7 +5,7 @@ import random { Rng }
 pub table Use | jobs: Size {
   home        | 0
   shop        | 1
-  workshop    | 4
+  workshop    | 10
 }
 
 // `means` is the yearly rent that such a household can afford, and `per_minute` what it would give

@@ -1,15 +1,20 @@
 // The town, and the two things that change it: the player's works, and the passing of a year.
 import random { Rng }
-import ./appraisal { Market }
+import ./appraisal { Market, farm_rent }
 import ./auction
 import ./bidding
-import ./grid { Cell }
+import ./buildings { Building }
+import ./grid { Cell, cell_count }
 import ./land { Land, Work }
 import ./register { Register }
 import ./survey { Survey }
-import ./tenants
+import ./tenants { Profile }
+import ./trade
 
 pub const first_year = 1800
+
+// The chance that a tenant leaves town when its lease ends, for reasons of its own.
+const retiring_chance = 0.15
 
 // A shopkeeper comes to look only if the town has this many households for each shop.
 const households_per_shop = 8
@@ -19,11 +24,13 @@ pub type Town {
   pub readonly year: Int,
   pub readonly land: Land,
   pub readonly register: Register,
+  pub readonly buildings: [Building?; cell_count] = [none; cell_count],
   pub readonly survey: Frozen<Survey>,
 }
   // Between years nobody is without a plot, so each household has exactly one home.
   claim @register.seekers.is_empty()
   claim is_on_fields(@land, @register)
+  claim every plot: Cell { @buildings[plot] is none or @land.grounds[plot] == :field }
 
   // No travel time is left over from a way that has since changed.
   claim identical(@survey.value, Survey(@land, @register))
@@ -43,16 +50,21 @@ pub fn Town.population(self) -> Int {
   @register.population()
 }
 
+pub fn Town.trade(self) -> Int { trade.level(@seed, @year - first_year) }
+
 // A tenant who's in the way bids for the vacant plots at once, and leaves town if none will do.
 pub fn Town.lay(edit self, cell: Cell, work: Work) {
   claim if fails { identical(self, old self) }
 
+  trade_level = @trade()
   @land.lay(cell, work)
+  @buildings[cell] = none
   if @register.tenancies[cell] is not none {
     found = Survey(@land, @register)
-    market = bidding.market_of(@land, @register, found, 0)
+    market = bidding.market_of(@land, @register, found, trade_level)
     @register.vacate(cell)
     hold_auctions(edit @register, market, @year)
+    update_buildings(edit @buildings, @register, @year)
   }
 
   @survey = Frozen.of(Survey(@land, @register))
@@ -63,22 +75,59 @@ pub fn Town.run_year(edit self) {
 
   @year += 1
   var rng = random.stream(@seed, @year)
-  market = bidding.market_of(@land, @register, @survey.value, 0)
-  invite_newcomers(edit @register, market, edit rng)
+  market = bidding.market_of(@land, @register, @survey.value, @trade())
+  newcomers = choose_newcomers(@register, market, edit rng)
+  retire_some(edit @register, @year, edit rng)
+  review_rents(edit @register, market, @year)
+  for profile in newcomers { _ = @register.invite(profile) }
   hold_auctions(edit @register, market, @year)
+  update_buildings(edit @buildings, @register, @year)
   @survey = Frozen.of(Survey(@land, @register))
 }
 
-// A household comes for each open job, and a few businesses come to try their luck.
-fn invite_newcomers(edit book: Register, market: Market, edit rng: Rng) {
-  claim book.tenancies == old book.tenancies
-
+// A household comes for each open job, and a workshop and up to two shops come to try their luck.
+fn choose_newcomers(book: Register, market: Market, edit rng: Rng) -> List<Profile> {
   homes = bidding.list_openings(market.survey).size
   shops = min(book.count(:home) / households_per_shop - book.count(:shop), 2)
-  workshops = rng.between(1, 2)
-  for _ in 0..homes { _ = book.invite(tenants.newcomer(:home, edit rng)) }
-  for _ in 0..shops { _ = book.invite(tenants.newcomer(:shop, edit rng)) }
-  for _ in 0..workshops { _ = book.invite(tenants.newcomer(:workshop, edit rng)) }
+  var newcomers = List<Profile>()
+  for _ in 0..homes { newcomers.push(tenants.newcomer(:home, edit rng)) }
+  for _ in 0..shops { newcomers.push(tenants.newcomer(:shop, edit rng)) }
+  newcomers.push(tenants.newcomer(:workshop, edit rng))
+  newcomers
+}
+
+fn retire_some(edit book: Register, year: Int, edit rng: Rng) {
+  claim every plot: Cell {
+    book.tenancies[plot] is none or (old book).tenancies[plot] is not none
+  }
+
+  for plot in 0..cell_count {
+    if book.tenancies[plot] is some(held)
+        and year >= held.lease_end()
+        and rng.chance(retiring_chance) {
+      book.vacate(plot)
+    }
+  }
+
+  book.dismiss_seekers()
+}
+
+// Each tenant pays what the plot is worth to it this year. It gives the plot up if that's less than
+// a field would earn, or if the lease has run out.
+fn review_rents(edit book: Register, market: Market, year: Int) {
+  claim every plot: Cell {
+    book.tenancies[plot] is none or (old book).tenancies[plot] is not none
+  }
+
+  for plot in 0..cell_count {
+    held = book.tenancies[plot] else continue
+    terms = market.reappraise(held.tenant().profile, plot)
+    if terms is some(known) and appraisal.total(known) >= farm_rent and year < held.lease_end() {
+      book.set_rent(plot, appraisal.total(known))
+    } else {
+      book.vacate(plot)
+    }
+  }
 }
 
 // Every seeker either wins a plot or leaves.
@@ -88,4 +137,14 @@ fn hold_auctions(edit book: Register, market: Market, year: Int) {
 
   for sale in take auction.sell_all(bidding.collect_lots(market, book)) { book.settle(sale, year) }
   book.dismiss_seekers()
+}
+
+fn update_buildings(edit standing: [Building?; cell_count], book: Register, year: Int) {
+  claim every plot: Cell {
+    standing[plot] is none or (old standing)[plot] is not none or book.tenancies[plot] is not none
+  }
+
+  for plot in 0..cell_count {
+    standing[plot] = buildings.update(standing[plot], book.tenancies[plot], year)
+  }
 }

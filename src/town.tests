@@ -39,3 +39,87 @@ test "a household that a road turns out moves to a vacant plot" {
 test "the same seed and the same ways give the same town" {
   expect grown(street, 8).register.tenancies == grown(street, 8).register.tenancies
 }
+
+test "as leases end, shops take over homes on the way to work" {
+  early = grown(street, 5)
+  late = grown(street, 30)
+  expect List
+    .filled_by(grid.cell_count, plot => plot)
+    .any(plot => early.register.has(plot, :home) and late.register.has(plot, :shop))
+}
+
+test "a district empties out when its bridge is taken up" {
+  var place = grown(["", "L=##########"], 8)
+  before = place.register.departures
+  expect place.population() > 40
+  place.lay(at(1, 1), :removal)
+  place.run_year()
+  for plot, tenancy in place.register.tenancies {
+    expect tenancy is none or grid.column_of(plot) == 0
+  }
+
+  expect place.register.departures > before + 30
+  expect place.buildings[at(3, 0)]?.empty_since == 1809
+
+  for _ in 0..15 { place.run_year() }
+  expect place.buildings[at(3, 0)] is none
+}
+
+// The homes are far enough from the bridge that it doesn't bring any workshop next door to them.
+test "a new bridge shortens commutes at once, and raises rents the next year" {
+  var place = grown(["", "L########", "~~~~~~~~=", "#########", "#", "#", "#", "#"], 7)
+  homes = [at(1, 6), at(1, 7), at(0, 8)].filter(plot => place.register.has(plot, :home))
+  var control = copy place
+  place.lay(at(0, 2), :bridge)
+  expect not homes.is_empty()
+  for home in homes { expect commute(place, home) < commute(control, home) }
+
+  place.run_year()
+  control.run_year()
+  for home in homes { expect rent(place, home) > rent(control, home) }
+}
+
+fn commute(place: Town, home: Cell) -> Int {
+  place.survey.commutes[home]?.minutes else panic("no job")
+}
+
+fn rent(place: Town, plot: Cell) -> Int {
+  place.register.tenancies[plot]?.rent else panic("vacant")
+}
+
+type Step = lay(column: u8, row: u8, work: Work) | year
+
+// The population is counted here from each household's comings and goings, and not by the register.
+fn households(place: Town) -> Map<Size, Size> {
+  var people = Map<Size, Size>()
+  for plot, tenancy in place.register.tenancies {
+    building = place.buildings[plot]
+    expect (tenancy is not none) == (building is some(standing) and standing.empty_since is none)
+    tenant = tenancy?.tenant() else continue
+    expect place.land.grounds[plot] == :field and not people.has(tenant.id)
+    people[tenant.id] = tenant.profile.people()
+  }
+
+  people
+}
+
+test "whatever is laid, arrivals and departures are the households that came and went" (
+  steps: [Step; 12],
+) {
+  var place = grown(["...~", "L##=###", ".#.~.-", ".#.~.-"], 9)
+  for step in steps {
+    before = households(place)
+    (arrivals, departures) = (place.register.arrivals, place.register.departures)
+    match step {
+      :lay(column, row, work) => place.lay(at(column % 7, row % 4), work) catch _ {}
+      :year => place.run_year()
+    }
+
+    after = households(place)
+    came = after.filter((id, _) => not before.has(id)).values().sum()
+    went = before.filter((id, _) => not after.has(id)).values().sum()
+    expect place.register.arrivals == arrivals + came
+    expect place.register.departures == departures + went
+    expect place.population() == after.values().sum()
+  }
+}

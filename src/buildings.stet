@@ -1,0 +1,61 @@
+// How the building on a plot follows its tenants: it rises, changes use, stands empty and falls.
+import ./register { Tenancy }
+import ./tenants { Use }
+
+// How long an empty building lasts before the plot goes back to being a field.
+const years_to_ruin = 15
+
+pub type Stories = Int where 1 <= it <= 3
+
+pub data Building {
+  use: Use,
+  stories: Stories,
+  built: Int,
+  former_use: Use? = none,
+  empty_since: Int? = none,
+}
+
+table stories_for(rent: Int) -> Stories {
+  ..=29   => 1
+  30..=44 => 2
+  else    => 3
+}
+
+// Returns what stands on a plot, given what stood there before and who has it now. A tenant who
+// signs a lease rebuilds if the rent calls for a taller building.
+pub fn update(before: Building?, tenancy: Tenancy?, year: Int) -> Building? {
+  claim if tenancy is some(held) {
+    result is some(building)
+      and building.use == held.tenant().use()
+      and building.empty_since is none
+  } else {
+    result is none or (before is not none and result?.empty_since is not none)
+  }
+
+  held = tenancy else return decay(try before, year)
+  (use, stories) = (held.tenant().use(), stories_for(held.rent))
+  standing = before else return Building { use, stories, built: year }
+  former_use = if use == standing.use { standing.former_use } else { standing.use }
+  if held.since == year and stories > standing.stories {
+    return Building { use, stories, built: year, former_use }
+  }
+
+  Building { ..standing, use, former_use, empty_since: none }
+}
+
+fn decay(building: Building, year: Int) -> Building? {
+  emptied = building.empty_since else year
+  if year - emptied >= years_to_ruin { none } else { Building { ..building, empty_since: emptied } }
+}
+
+pub table noun(use: Use, stories: Stories) -> Str {
+  :home     | 1 => "cottage"
+  :home     | 2 => "house"
+  :home     | _ => "townhouse"
+  :shop     | 1 => "stall"
+  :shop     | 2 => "shop"
+  :shop     | _ => "emporium"
+  :workshop | 1 => "shed"
+  :workshop | 2 => "workshop"
+  :workshop | _ => "mill"
+}
