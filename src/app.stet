@@ -1,15 +1,66 @@
 // What the player is looking at and doing. This module knows nothing about the screen or the keys.
 import ./grid { Cell, Direction }
-import ./land { Land }
+import ./land { Land, Refusal, Work }
+import ./tenants { Tenant }
+import ./town { Town }
 
-pub type App { pub readonly land: Land, pub readonly cursor: Cell }
+// Why the pen has left the cell under the cursor as it was.
+pub type Obstacle = refused(Refusal) | occupied(Tenant)
 
-pub fn App.new(seed: Int) -> App {
-  start = Land.new(seed)
-  App { land: start, cursor: start.landing }
+pub type App {
+  pub readonly town: Town,
+  pub readonly cursor: Cell,
+  // While it's down, each cell that the cursor enters is worked on.
+  pub readonly pen: Work? = none,
+  bank_pen: Work = :road,  // what the pen goes back to at the end of a bridge
 }
 
-// The cursor stops at the edge of the map.
+pub fn App.new(seed: Int) -> App {
+  start = Town(seed, Land(seed))
+  App { cursor: start.land.landing, town: start }
+}
+
+// The cursor stops at the edge of the map, and at an obstacle to the pen.
 pub fn App.move(edit self, direction: Direction, steps: Int) {
-  for _ in 0..steps { @cursor = grid.neighbor(@cursor, direction) else return }
+  for _ in 0..steps {
+    was_wet = @town.land.grounds[@cursor].is_wet
+    @cursor = grid.neighbor(@cursor, direction) else return
+    if @pen == :bridge and was_wet and not @town.land.grounds[@cursor].is_wet { @pen = @bank_pen }
+    @use_pen()
+    if @obstacle() is not none { return }
+  }
+}
+
+// Puts this pen down, or lifts it if it's down already.
+pub fn App.toggle_pen(edit self, work: Work) {
+  @pen = if @pen == work { none } else { work }
+  if work is :road | :footpath { @bank_pen = work }
+  @use_pen()
+}
+
+pub fn App.lift_pen(edit self) { @pen = none }
+
+pub fn App.obstacle(self) -> Obstacle? {
+  _ = land.after_work(@town.land.grounds[@cursor], try @pen) catch refusal {
+    return if refusal is :no_change { none } else { :refused(refusal) }
+  }
+
+  :occupied(try @town.register.tenant(@cursor))
+}
+
+// The pen never turns a tenant out by itself.
+fn App.use_pen(edit self) {
+  if @obstacle() is none { @lay_here() }
+}
+
+// Turns out the tenant who's in the way of the pen, if there is one.
+pub fn App.clear_plot(edit self) {
+  if @obstacle() is some(:occupied(_)) { @lay_here() }
+}
+
+fn App.lay_here(edit self) {
+  work = @pen else return
+  @town.lay(@cursor, work) catch refusal {
+    if refusal is not :no_change { panic("any other refusal is an obstacle") }
+  }
 }

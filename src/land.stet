@@ -16,29 +16,24 @@ pub table Ground | is_way: Bool | takes_carts: Bool | is_wet: Bool | minutes: In
 // What the player can do to a cell.
 pub type Work = road | bridge | footpath | removal
 
-pub table Refusal | message: Str {
-  needs_bridge    | "Only a bridge can cross the river."
-  needs_river     | "A bridge has to stand in the river."
-  is_landing      | "The landing stays where it is."
-  nothing_there   | "There's no way here to take up."
-}
+pub type Refusal = needs_bridge | needs_river | no_change
 
-// Returns the ground as the work would leave it.
+// Returns the ground as the work would leave it. A footpath that meets a road leaves it a road.
 pub fn after_work(ground: Ground, work: Work) -> Ground {
   // The river is never filled in or dug wider, and the landing is never lost or copied.
   claim if succeeds {
     result.is_wet == ground.is_wet and ground != :landing and result != :landing
   }
 
-  if ground is :landing { fail Refusal.is_landing }
-  match work {
-    :road | :footpath if ground.is_wet => fail Refusal.needs_bridge
-    :road => :road
-    :footpath => :footpath
-    :bridge if not ground.is_wet => fail Refusal.needs_river
-    :bridge => :bridge
-    :removal if not ground.is_way => fail Refusal.nothing_there
-    :removal => if ground.is_wet { :river } else { :field }
+  match (work, ground) {
+    (:road, :field | :footpath) => :road
+    (:footpath, :field) => :footpath
+    (:road | :footpath, :river) => fail Refusal.needs_bridge
+    (:bridge, :river) => :bridge
+    (:bridge, :field) => fail Refusal.needs_river
+    (:removal, :road | :footpath) => :field
+    (:removal, :bridge) => :river
+    else => fail Refusal.no_change
   }
 }
 

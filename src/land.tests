@@ -18,17 +18,16 @@ fn range_of_row(row: Int) -> List<Int> {
 }
 
 test "roads and footpaths go on dry ground, and bridges in the river" {
-  expect after_work(:field, :road) == :road and after_work(:road, :footpath) == :footpath
+  expect after_work(:field, :road) == :road and after_work(:footpath, :road) == :road
+  expect after_work(:field, :footpath) == :footpath
+  expect after_work(:road, :footpath) fails :no_change
   expect after_work(:river, :bridge) == :bridge
-  expect after_work(
-    each(Ground.river, Ground.bridge),
-    each(Work.road, Work.footpath),
-  ) fails :needs_bridge
+  expect after_work(:river, each(Work.road, Work.footpath)) fails :needs_bridge
   expect after_work(:field, :bridge) fails :needs_river
-  expect after_work(:landing, each(Work.all)) fails :is_landing
+  expect after_work(:landing, each(Work.all)) fails :no_change
 }
 
 test "taking up a way leaves what was under it" {
   expect after_work(:bridge, :removal) == :river and after_work(:road, :removal) == :field
-  expect after_work(:field, :removal) fails :nothing_there
+  expect after_work(:field, :removal) fails :no_change
 }

@@ -1,9 +1,11 @@
 // What the screen shows, and what each key does.
 import extra/term_ui as ui
-import extra/tui { Key }
+import extra/tui { Key, Style }
 import ./app { App }
 import ./grid { Direction }
+import ./land { Work }
 import ./map_view
+import ./status
 
 // How many cells a capital letter, or Shift and an arrow, moves the cursor.
 const stride = 5
@@ -19,8 +21,10 @@ table Move | direction: Direction | arrow: Key | letter: Char | capital: Char {
 // `if ui.is_pressed(…)`.
 pub fn show(edit state: App) {
   ui.canvas((edit frame) => map_view.draw(edit frame, state))
-  ui.label("arrows move  q quit")
+  ui.label(status.hint(state), style: Style { color: :yellow })
+  status.key_line()
   cursor_keys(edit state)
+  pen_keys(edit state)
   if ui.is_pressed(:char('q')) { ui.quit() }
 }
 
@@ -34,4 +38,20 @@ fn cursor_keys(edit state: App) {
       state.move(move.direction, stride)
     }
   }
+}
+
+table pen_key(work: Work) -> Char {
+  :road     => 'r'
+  :bridge   => 'b'
+  :footpath => 'f'
+  :removal  => 'x'
+}
+
+fn pen_keys(edit state: App) {
+  for work in Work.all {
+    if ui.is_pressed(:char(pen_key(work))) { state.toggle_pen(work) }
+  }
+
+  if ui.is_pressed(:escape) { state.lift_pen() }
+  if ui.is_pressed(:enter) { state.clear_plot() }
 }

@@ -1,5 +1,6 @@
 // A Session runs the view with no terminal.
 import extra/tui { Frame }
+import ./land { Ground }
 
 const left = "\x1b[D"
 
@@ -38,4 +39,33 @@ test "a small screen scrolls to keep the cursor in sight" {
   var game = Game((60, 12))
   expect game.press("").contains("◆◆")
   expect not game.press("JJJ").contains("◆◆")
+}
+
+const escape = "\x1b"
+
+// Returns the ground that's so many columns east and rows south of the landing.
+fn Game.ground(self, east: Int, south: Int = 0) -> Ground {
+  @state.town.land.grounds[@state.town.land.landing + east + south * grid.columns]
+}
+
+test "a pen lays a way wherever the cursor goes, until it's lifted" {
+  var game = Game()
+  expect game.press("").contains("Press r")
+  expect game.press("rhhh").contains("╺━━━━━◆◆")
+  game.press("fjj{escape}j")
+  expect [game.ground(-3), game.ground(-3, 2), game.ground(-3, 3)] == [:road, :footpath, :field]
+}
+
+test "a road stops at the river, and goes on from the end of a bridge" {
+  var game = Game()
+  expect game.press("rL").contains("Press b to bridge the river.") and game.ground(1) == :river
+  game.press("bL")
+  expect [game.ground(1), game.ground(3), game.ground(4), game.ground(6)]
+    == [:bridge, :bridge, :road, :road]
+}
+
+test "x takes up ways, and leaves the landing" {
+  var game = Game()
+  game.press("rhhblllxhhh")
+  expect game.state.town.land == App.new(1).town.land
 }

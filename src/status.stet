@@ -1,0 +1,49 @@
+// The lines above and below the map.
+import extra/term_ui as ui
+import extra/tui { Run, Style }
+import ./app { App }
+import ./land { Work }
+
+const keys: [(Str, Str)] = [
+  ("r", "road"),
+  ("b", "bridge"),
+  ("f", "footpath"),
+  ("x", "remove"),
+  ("q", "quit"),
+]
+
+pub fn key_line() {
+  var runs = List<Run>()
+  for (key, action) in keys {
+    runs.push(Run { text: key, style: Style { color: :cyan, bold: true } })
+    runs.push(Run { text: " {action}  " })
+  }
+
+  ui.styled_text(runs, wraps: false)
+}
+
+// Says what the pen is doing, or what to try next.
+pub fn hint(state: App) -> Text {
+  if state.obstacle() is some(obstacle) {
+    return match obstacle {
+      :occupied(tenant) =>
+        "{tenant.name()} is in the way. Enter turns them out and clears the plot."
+      :refused(:needs_bridge) => "Press b to bridge the river."
+      :refused(_) => "A bridge has to stand in the river."
+    }
+  }
+
+  if state.pen is some(work) { return "Move to {verb(work)}. Esc lifts the pen." }
+  if state.town.land.grounds.count(ground => ground.is_way) == 1 {
+    return "Press r, and lay a road from the landing with the arrow keys."
+  }
+
+  ""
+}
+
+table verb(work: Work) -> Str {
+  :road     => "lay a road"
+  :bridge   => "lay a bridge"
+  :footpath => "lay a footpath"
+  :removal  => "take up roads, bridges and footpaths"
+}
