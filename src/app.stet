@@ -7,11 +7,19 @@ import ./town { Town }
 // Why the pen has left the cell under the cursor as it was.
 pub type Obstacle = refused(Refusal) | occupied(Tenant)
 
+pub table Speed | year_length: Duration | faster: Speed | slower: Speed {
+  slow          | 1500ms                | :normal       | :slow
+  normal        | 600ms                 | :fast         | :slow
+  fast          | 150ms                 | :fast         | :normal
+}
+
 pub type App {
   pub readonly town: Town,
   pub readonly cursor: Cell,
   // While it's down, each cell that the cursor enters is worked on.
   pub readonly pen: Work? = none,
+  pub readonly is_running: Bool = false,
+  pub speed: Speed = :normal,
   bank_pen: Work = :road,  // what the pen goes back to at the end of a bridge
 }
 
@@ -34,6 +42,7 @@ pub fn App.move(edit self, direction: Direction, steps: Int) {
 // Puts this pen down, or lifts it if it's down already.
 pub fn App.toggle_pen(edit self, work: Work) {
   @pen = if @pen == work { none } else { work }
+  @is_running = false  // or houses would spring up in front of the pen
   if work is :road | :footpath { @bank_pen = work }
   @use_pen()
 }
@@ -63,4 +72,14 @@ fn App.lay_here(edit self) {
   @town.lay(@cursor, work) catch refusal {
     if refusal is not :no_change { panic("any other refusal is an obstacle") }
   }
+}
+
+pub fn App.toggle_running(edit self) {
+  @pen = none
+  @is_running = not @is_running
+}
+
+pub fn App.run_years(edit self, count: Size) {
+  @pen = none
+  for _ in 0..count { @town.run_year() }
 }

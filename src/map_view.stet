@@ -25,7 +25,10 @@ expect first_visible(3, 20, 40) == 0 and first_visible(25, 20, 40) == 15
 expect first_visible(39, 20, 40) == 20 and first_visible(39, 90, 40) == 0
 
 fn tile_at(state: App, cell: Cell) -> Tile {
-  shown = tiles.ground_tile(state.town.land, cell)
+  shown = match state.town.buildings[cell] {
+    some(building) => tiles.building_tile(building)
+    none => tiles.ground_tile(state.town.land, cell)
+  }
 
   // The cursor is in reverse video, so that it shows on a terminal with no colors.
   if cell == state.cursor { Tile { ..shown, style: cursor_style } } else { shown }

@@ -3,14 +3,33 @@ import extra/term_ui as ui
 import extra/tui { Run, Style }
 import ./app { App }
 import ./land { Work }
+import ./town
+import ./trade
 
 const keys: [(Str, Str)] = [
   ("r", "road"),
   ("b", "bridge"),
   ("f", "footpath"),
   ("x", "remove"),
+  ("space", "run"),
   ("q", "quit"),
 ]
+
+pub fn header(state: App) {
+  place = state.town
+  book = place.register
+  clock = if state.is_running { "▶ {state.speed.name}" } else { "paused" }
+  ui.styled_text(
+    [
+      Run { text: " {place.year} ", style: Style { reverse: true, bold: true } },
+      Run { text: " {clock.pad_end(8)} ", style: Style { color: :cyan } },
+      Run { text: "Population {place.population()}", style: Style { bold: true } },
+      Run { text: " = {book.arrivals} arrived - {book.departures} left" },
+      Run { text: "  Trade {trade.describe(place.trade())}" },
+    ],
+    wraps: false,
+  )
+}
 
 pub fn key_line() {
   var runs = List<Run>()
@@ -38,6 +57,7 @@ pub fn hint(state: App) -> Text {
     return "Press r, and lay a road from the landing with the arrow keys."
   }
 
+  if state.town.year == town.first_year { return "Press Space to let the years run." }
   ""
 }
 

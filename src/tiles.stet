@@ -1,7 +1,9 @@
 // How each cell of the map looks. A tile is two columns wide, which makes it about square.
 import extra/tui { Color, Style }
+import ./buildings { Building, Stories }
 import ./grid { Cell, Direction }
 import ./land { Land }
+import ./tenants { Use }
 
 pub const tile_width = 2
 
@@ -31,6 +33,23 @@ pub fn ground_tile(map: Land, cell: Cell) -> Tile {
     :road => tile(junction(map, cell, road_lines, "━"), gravel, grass)
     :bridge => tile(junction(map, cell, bridge_lines, "═"), gravel, water)
     :footpath => tile(junction(map, cell, footpath_lines, "┄"), gravel, grass)
+  }
+}
+
+// The mark gives the use, and the bar beside it the height.
+pub fn building_tile(building: Building) -> Tile {
+  if building.empty_since is not none { return empty_tile() }
+  use_tile(building.use, building.stories)
+}
+
+pub fn empty_tile() -> Tile { tile("░░", :rgb(150, 150, 150), :rgb(62, 62, 62)) }
+
+pub fn use_tile(use: Use, stories: Stories) -> Tile {
+  height = ["▂", "▄", "▆"][stories - 1]
+  match use {
+    :home => tile("⌂{height}", :rgb(250, 200, 170), :rgb(158, 74, 52))
+    :shop => tile("£{height}", :rgb(70, 44, 0), :rgb(240, 190, 60))
+    :workshop => tile("¤{height}", :rgb(215, 205, 245), :rgb(92, 72, 140))
   }
 }
 

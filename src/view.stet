@@ -20,11 +20,13 @@ table Move | direction: Direction | arrow: Key | letter: Char | capital: Char {
 // This runs again after every key or timer, so it changes the state only inside a handler, such as
 // `if ui.is_pressed(…)`.
 pub fn show(edit state: App) {
+  status.header(state)
   ui.canvas((edit frame) => map_view.draw(edit frame, state))
   ui.label(status.hint(state), style: Style { color: :yellow })
   status.key_line()
   cursor_keys(edit state)
   pen_keys(edit state)
+  time_keys(edit state)
   if ui.is_pressed(:char('q')) { ui.quit() }
 }
 
@@ -54,4 +56,13 @@ fn pen_keys(edit state: App) {
 
   if ui.is_pressed(:escape) { state.lift_pen() }
   if ui.is_pressed(:enter) { state.clear_plot() }
+}
+
+fn time_keys(edit state: App) {
+  if state.is_running and ui.every("year", state.speed.year_length) { state.run_years(1) }
+  if ui.is_pressed(:char(' ')) { state.toggle_running() }
+  if ui.is_pressed(:char('n')) { state.run_years(1) }
+  if ui.is_pressed(:char('d')) { state.run_years(10) }
+  if ui.is_pressed(:char('+')) or ui.is_pressed(:char('=')) { state.speed = state.speed.faster }
+  if ui.is_pressed(:char('-')) { state.speed = state.speed.slower }
 }

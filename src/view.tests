@@ -69,3 +69,43 @@ test "x takes up ways, and leaves the landing" {
   game.press("rhhblllxhhh")
   expect game.state.town.land == App.new(1).town.land
 }
+
+fn Game.wait(edit self, time: Duration) -> ignorable Text {
+  @session.advance(time)
+  @frame().text()
+}
+
+test "Space runs the years and pauses them, and + makes them shorter" {
+  var game = Game()
+  expect game.wait(5s).contains(" 1800  paused")
+  game.press(" ")
+  expect game.wait(600ms).contains(" 1801  ▶ normal")
+  game.press("+")
+  expect game.wait(150ms).contains(" 1802  ▶ fast")
+  game.press(" ")
+  expect game.wait(5s).contains(" 1802  paused")
+}
+
+test "putting a pen down stops the clock" {
+  var game = Game()
+  game.press(" r")
+  expect game.wait(5s).contains(" 1800  paused")
+}
+
+test "a decade fills a street, and the header adds up" {
+  var game = Game()
+  screen = game.press("rHHHdd")
+  book = game.state.town.register
+  expect screen.contains("⌂") and screen.contains("£") and screen.contains("¤")
+  expect book.departures > 0
+  expect screen.contains(
+    "Population {book.arrivals - book.departures} = {book.arrivals} arrived - {book.departures} left"
+  )
+}
+
+test "the pen stops at a home, and clears it only after Enter" {
+  var game = Game()
+  game.press("rHHdl")
+  expect game.press("rJ").contains("is in the way") and game.ground(-9, 1) == :field
+  expect not game.press("\r").contains("is in the way") and game.ground(-9, 1) == :road
+}
