@@ -49,13 +49,13 @@ fn decay(building: Building, year: Int) -> Building? {
 }
 
 pub table noun(use: Use, stories: Stories) -> Str {
-  :home     | 1 => "cottage"
-  :home     | 2 => "house"
-  :home     | _ => "townhouse"
-  :shop     | 1 => "stall"
-  :shop     | 2 => "shop"
-  :shop     | _ => "emporium"
-  :workshop | 1 => "shed"
-  :workshop | 2 => "workshop"
-  :workshop | _ => "mill"
+  :home     | 1 => "Cottage"
+  :home     | 2 => "House"
+  :home     | _ => "Townhouse"
+  :shop     | 1 => "Stall"
+  :shop     | 2 => "Shop"
+  :shop     | _ => "Emporium"
+  :workshop | 1 => "Shed"
+  :workshop | 2 => "Workshop"
+  :workshop | _ => "Mill"
 }

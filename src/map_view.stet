@@ -3,14 +3,21 @@ import extra/tui { Frame, Style }
 import ./app { App }
 import ./grid { Cell }
 import ./tiles { Tile, tile_width }
+import ./town { Town }
 
+const route_style = Style { color: :rgb(0, 40, 40), background: :rgb(90, 225, 215), bold: true }
+
+// This is in reverse video, so that it shows on a terminal with no colors.
 const cursor_style = Style { color: :rgb(255, 255, 255), background: :rgb(0, 0, 0), reverse: true }
 
 pub fn draw(edit frame: Frame, state: App) {
   left = first_visible(grid.column_of(state.cursor), frame.columns / tile_width, grid.columns)
   top = first_visible(grid.row_of(state.cursor), frame.rows, grid.rows)
+  route = route_from(state.town, state.cursor)
   for cell in 0..grid.cell_count {
-    shown = tile_at(state, cell)
+    var shown = tile_at(state.town, cell)
+    if route.has(cell) { shown.style = route_style }
+    if cell == state.cursor { shown.style = cursor_style }
     column = (grid.column_of(cell) - left) * tile_width
     frame.put(column, grid.row_of(cell) - top, shown.text, shown.style)
   }
@@ -24,12 +31,15 @@ fn first_visible(cursor: Int, visible: Int, total: Int) -> Int {
 expect first_visible(3, 20, 40) == 0 and first_visible(25, 20, 40) == 15
 expect first_visible(39, 20, 40) == 20 and first_visible(39, 90, 40) == 0
 
-fn tile_at(state: App, cell: Cell) -> Tile {
-  shown = match state.town.buildings[cell] {
+fn tile_at(place: Town, cell: Cell) -> Tile {
+  match place.buildings[cell] {
     some(building) => tiles.building_tile(building)
-    none => tiles.ground_tile(state.town.land, cell)
+    none => tiles.ground_tile(place.land, cell)
   }
+}
 
-  // The cursor is in reverse video, so that it shows on a terminal with no colors.
-  if cell == state.cursor { Tile { ..shown, style: cursor_style } } else { shown }
+// Returns a household's way to work, or a workshop's to the landing.
+fn route_from(place: Town, plot: Cell) -> List<Cell> {
+  if place.survey.commutes[plot] is some(commute) { return commute.path }
+  if place.register.has(plot, :workshop) { place.survey.hauls.path_back(plot) } else { [] }
 }

@@ -11,9 +11,9 @@ pub table Use | jobs: Size {
 // `means` is the yearly rent that such a household can afford, and `per_minute` what it would give
 // up to live a minute nearer to work. `taste` is how much it cares about its surroundings.
 pub table Standing | noun: Str   | means: Int | per_minute: Int | taste: Int {
-  laborer          | "laborers"  | 48         | 2               | 1
-  artisan          | "artisans"  | 52         | 2               | 2
-  merchant         | "merchants" | 44         | 1               | 3
+  laborer          | "Laborers"  | 48         | 2               | 1
+  artisan          | "Artisans"  | 52         | 2               | 2
+  merchant         | "Merchants" | 44         | 1               | 3
 }
 
 pub table Wares {

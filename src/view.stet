@@ -5,7 +5,9 @@ import ./app { App }
 import ./grid { Direction }
 import ./land { Work }
 import ./map_view
+import ./sidebar
 import ./status
+import ./tiles { tile_width }
 
 // How many cells a capital letter, or Shift and an arrow, moves the cursor.
 const stride = 5
@@ -21,13 +23,25 @@ table Move | direction: Direction | arrow: Key | letter: Char | capital: Char {
 // `if ui.is_pressed(…)`.
 pub fn show(edit state: App) {
   status.header(state)
-  ui.canvas((edit frame) => map_view.draw(edit frame, state))
+  map_and_sidebar(state)
   ui.label(status.hint(state), style: Style { color: :yellow })
   status.key_line()
   cursor_keys(edit state)
   pen_keys(edit state)
   time_keys(edit state)
   if ui.is_pressed(:char('q')) { ui.quit() }
+}
+
+// The map gives up columns to the sidebar, but never more than half of the screen.
+fn map_and_sidebar(state: App) {
+  ui.with_size((columns, _) => {
+    spare = max(columns - sidebar.width, columns / 2)
+    map_width = min(spare / tile_width, grid.columns) * tile_width
+    ui.row(height: :fill, gap: 1, () => {
+      ui.canvas(width: :fixed(map_width), (edit frame) => map_view.draw(edit frame, state))
+      sidebar.show(state)
+    })
+  })
 }
 
 fn cursor_keys(edit state: App) {

@@ -109,3 +109,21 @@ test "the pen stops at a home, and clears it only after Enter" {
   expect game.press("rJ").contains("is in the way") and game.ground(-9, 1) == :field
   expect not game.press("\r").contains("is in the way") and game.ground(-9, 1) == :road
 }
+
+test "the sidebar gives the walk from the landing, if there's a route" {
+  var game = Game()
+  expect game.press("rHrj").contains("6 min on foot from the landing")
+  expect game.press("j").contains("No route from the landing")
+}
+
+test "the sidebar shows who won a plot, and who lost it" {
+  var game = Game()
+  screen = game.press("rHHnlllllllllj")
+  held = game.state.town.register.tenancies[game.state.cursor] else panic("it's vacant")
+  expect screen.contains("Auction of 1801") and screen.contains("Rent £{held.rent}")
+  expect screen.contains("won   £{held.rent}  {held.tenant().name()}")
+  expect held.sale.losers.size > 2
+  for bid in held.sale.losers {
+    expect screen.contains("lost  £{bid.amount}  {bid.bidder.name()}")
+  }
+}

@@ -1,0 +1,93 @@
+// What there is to say about one cell, as lines of text.
+import extra/tui { Run, Style }
+import ./auction { Bid, Sale }
+import ./buildings { Building }
+import ./grid { Cell }
+import ./register { Tenancy }
+import ./town { Town }
+
+fn plain(text: Str) -> Run { Run { text } }
+fn heading(text: Str) -> Run { Run { text, style: Style { bold: true } } }
+
+pub fn facts(place: Town, cell: Cell) -> List<Run> {
+  if place.register.tenancies[cell] is some(held) { return tenant_facts(place, held, cell) }
+  if place.buildings[cell] is some(building) and building.empty_since is some(year) {
+    return [heading("Empty since {year}"), plain(describe(building)), from_landing(place, cell)]
+  }
+
+  ground = place.land.grounds[cell]
+  traffic = plain("Used by {place.survey.traffic[cell].with_noun("commuter", "commuters")}")
+  match ground {
+    :river => [heading("The river")]
+    :landing => [heading("The landing"), plain("Everyone arrives here by boat"), staff(place, cell)]
+    :field => [heading("Field"), from_landing(place, cell)]
+    :road => [heading("Road"), from_landing(place, cell), traffic]
+    :bridge => [heading("Bridge"), from_landing(place, cell), traffic]
+    :footpath => [heading("Footpath, closed to carts"), from_landing(place, cell), traffic]
+  }
+}
+
+fn tenant_facts(place: Town, held: Tenancy, plot: Cell) -> List<Run> {
+  tenant = held.tenant()
+  building = place.buildings[plot] else panic("a tenant builds as it moves in")
+  var lines: List<Run> = [heading(tenant.name()), plain(describe(building))]
+  if building.former_use is some(use) { lines.push(plain("Once a {use.name}")) }
+  lines.push(plain("Rent £{held.rent}, leased until {held.lease_end()}"))
+  match tenant.profile.kind {
+    :household(standing, people) => {
+      lines.push(plain("{standing.noun}, {people.with_noun("person", "people")}"))
+      lines.push(plain(commute(place, plot)))
+    }
+    :shop(_) => {
+      passers = place.survey.custom[plot].passers
+      lines.push(plain("Passed by {passers.with_noun("commuter", "commuters")}"))
+      lines.push(from_landing(place, plot))
+    }
+    :workshop(_) => {
+      lines.push(staff(place, plot))
+      lines.push(plain(match place.survey.hauls.minutes(plot) {
+        some(minutes) => "{minutes} min by cart to the landing"
+        none => "No cart road to the landing"
+      }))
+    }
+  }
+
+  lines
+}
+
+fn describe(building: Building) -> Text {
+  "{buildings.noun(building.use, building.stories)}, built {building.built}"
+}
+
+fn from_landing(place: Town, cell: Cell) -> Run {
+  minutes = place.survey.walks.minutes(cell) else return plain("No route from the landing")
+  plain("{minutes} min on foot from the landing")
+}
+
+fn staff(place: Town, plot: Cell) -> Run {
+  workplace = place.survey.workplace(plot) else panic("it's a workplace")
+  workers = place.survey.commutes.count(daily => daily?.workplace == plot)
+  plain("{workers} of {workers + workplace.openings} jobs filled")
+}
+
+fn commute(place: Town, home: Cell) -> Text {
+  daily = place.survey.commutes[home] else return "No job within reach"
+  employer = place.register.tenant(daily.workplace)?.name() else "the landing"
+  "{daily.minutes} min to {employer}"
+}
+
+// Returns a heading, the winning bid, and then a line for each bid that lost.
+pub fn auction_lines(sale: Sale, year: Int) -> List<Run> {
+  claim result.size == sale.losers.size + 2
+  claim every i, bid in sale.losers { result[i + 2].text == bid_line("lost", bid) }
+
+  count = if sale.losers.is_empty() { "unopposed" } else { "{sale.losers.size + 1} bids" }
+  winner = Run { text: bid_line("won ", sale.winner), style: Style { color: :green } }
+  var lines: List<Run> = [heading("Auction of {year}, {count}"), winner]
+  for bid in sale.losers { lines.push(Run { text: bid_line("lost", bid) }) }
+  lines
+}
+
+fn bid_line(outcome: Str, bid: Bid) -> Text {
+  "{outcome} {"£{bid.amount}".pad_start(4)}  {bid.bidder.name()}"
+}
