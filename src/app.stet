@@ -13,6 +13,8 @@ pub table Speed | year_length: Duration | faster: Speed | slower: Speed {
   fast          | 150ms                 | :fast         | :normal
 }
 
+pub type Dialog = inspection
+
 pub type App {
   pub readonly town: Town,
   pub readonly cursor: Cell,
@@ -20,6 +22,7 @@ pub type App {
   pub readonly pen: Work? = none,
   pub readonly is_running: Bool = false,
   pub speed: Speed = :normal,
+  pub dialog: Dialog? = none,
   bank_pen: Work = :road,  // what the pen goes back to at the end of a bridge
 }
 

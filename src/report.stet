@@ -1,5 +1,6 @@
 // What there is to say about one cell, as lines of text.
 import extra/tui { Run, Style }
+import ./appraisal
 import ./auction { Bid, Sale }
 import ./buildings { Building }
 import ./grid { Cell }
@@ -9,7 +10,26 @@ import ./town { Town }
 fn plain(text: Str) -> Run { Run { text } }
 fn heading(text: Str) -> Run { Run { text, style: Style { bold: true } } }
 
-pub fn facts(place: Town, cell: Cell) -> List<Run> {
+// Returns the facts, and for a plot that has a tenant, its auction.
+pub fn summary(place: Town, cell: Cell) -> List<Run> {
+  held = place.register.tenancies[cell] else return facts(place, cell)
+  facts(place, cell) + [plain("")] + auction_lines(held.sale.value, held.since)
+}
+
+// Returns the reasons for a tenant's rent.
+pub fn worth(place: Town, plot: Cell) -> List<Run> {
+  if place.register.tenant(plot) is none { return [] }
+  terms = place.reappraise(plot) else return [heading("Of no use to them now")]
+  var lines: List<Run> = [heading("Worth £{appraisal.total(terms)} to them now")]
+  for term in terms {
+    sign = if term.pounds > 0 { "+" } else { "" }
+    lines.push(plain("{"{sign}{term.pounds}".pad_start(4)}  {term.factor.label}"))
+  }
+
+  lines
+}
+
+fn facts(place: Town, cell: Cell) -> List<Run> {
   if place.register.tenancies[cell] is some(held) { return tenant_facts(place, held, cell) }
   if place.buildings[cell] is some(building) and building.empty_since is some(year) {
     return [heading("Empty since {year}"), plain(describe(building)), from_landing(place, cell)]
@@ -77,7 +97,7 @@ fn commute(place: Town, home: Cell) -> Text {
 }
 
 // Returns a heading, the winning bid, and then a line for each bid that lost.
-pub fn auction_lines(sale: Sale, year: Int) -> List<Run> {
+fn auction_lines(sale: Sale, year: Int) -> List<Run> {
   claim result.size == sale.losers.size + 2
   claim every i, bid in sale.losers { result[i + 2].text == bid_line("lost", bid) }
 

@@ -12,6 +12,7 @@ const keys: [(Str, Str)] = [
   ("f", "footpath"),
   ("x", "remove"),
   ("space", "run"),
+  ("i", "inspect"),
   ("q", "quit"),
 ]
 

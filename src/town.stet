@@ -1,6 +1,6 @@
 // The town, and the two things that change it: the player's works, and the passing of a year.
 import random { Rng }
-import ./appraisal { Market, farm_rent }
+import ./appraisal { Market, Term, farm_rent }
 import ./auction
 import ./bidding
 import ./buildings { Building }
@@ -51,6 +51,12 @@ pub fn Town.population(self) -> Int {
 }
 
 pub fn Town.trade(self) -> Int { trade.level(@seed, @year - first_year) }
+
+// Returns what a plot is worth to its tenant as things stand, with the reasons.
+pub fn Town.reappraise(self, plot: Cell) -> List<Term>? {
+  tenant = try @register.tenant(plot)
+  bidding.market_of(@land, @register, @survey.value, @trade()).reappraise(tenant.profile, plot)
+}
 
 // A tenant who's in the way bids for the vacant plots at once, and leaves town if none will do.
 pub fn Town.lay(edit self, cell: Cell, work: Work) {

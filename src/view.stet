@@ -2,6 +2,7 @@
 import extra/term_ui as ui
 import extra/tui { Key, Style }
 import ./app { App }
+import ./dialogs
 import ./grid { Direction }
 import ./land { Work }
 import ./map_view
@@ -30,6 +31,8 @@ pub fn show(edit state: App) {
   pen_keys(edit state)
   time_keys(edit state)
   if ui.is_pressed(:char('q')) { ui.quit() }
+  if ui.is_pressed(:char('i')) { state.dialog = :inspection }
+  dialogs.show(edit state)
 }
 
 // The map gives up columns to the sidebar, but never more than half of the screen.
@@ -69,11 +72,16 @@ fn pen_keys(edit state: App) {
   }
 
   if ui.is_pressed(:escape) { state.lift_pen() }
-  if ui.is_pressed(:enter) { state.clear_plot() }
+  if ui.is_pressed(:enter) {
+    if state.pen is none { state.dialog = :inspection } else { state.clear_plot() }
+  }
 }
 
 fn time_keys(edit state: App) {
-  if state.is_running and ui.every("year", state.speed.year_length) { state.run_years(1) }
+  if state.is_running and state.dialog is none and ui.every("year", state.speed.year_length) {
+    state.run_years(1)
+  }
+
   if ui.is_pressed(:char(' ')) { state.toggle_running() }
   if ui.is_pressed(:char('n')) { state.run_years(1) }
   if ui.is_pressed(:char('d')) { state.run_years(10) }

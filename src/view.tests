@@ -1,6 +1,7 @@
 // A Session runs the view with no terminal.
 import extra/tui { Frame }
 import ./land { Ground }
+import ./report
 
 const left = "\x1b[D"
 
@@ -126,4 +127,24 @@ test "the sidebar shows who won a plot, and who lost it" {
   for bid in held.sale.losers {
     expect screen.contains("lost  £{bid.amount}  {bid.bidder.name()}")
   }
+}
+
+test "every losing bid can be reached by scrolling, however small the screen" {
+  var game = Game((80, 12))
+  expect game.press("rHHnlllllllllj").contains("more: press i")
+  held = game.state.town.register.tenancies[game.state.cursor] else panic("it's vacant")
+  var seen = game.press("i")
+  expect seen.contains("Worth £")
+  for _ in report.summary(game.state.town, game.state.cursor) { seen += game.press("\x1b[B") }
+  for bid in held.sale.losers {
+    expect seen.contains("lost  £{bid.amount}  {bid.bidder.name()}")
+  }
+}
+
+test "the years wait while a plot is inspected" {
+  var game = Game()
+  game.press(" i")
+  expect game.wait(5s).contains(" 1800 ")
+  game.press(escape)
+  expect game.wait(600ms).contains(" 1801 ")
 }
