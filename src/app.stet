@@ -1,6 +1,7 @@
 // What the player is looking at and doing. This module knows nothing about the screen or the keys.
 import ./grid { Cell, Direction }
 import ./land { Land, Refusal, Work }
+import ./lenses { Lens }
 import ./tenants { Tenant }
 import ./town { Town }
 
@@ -22,6 +23,7 @@ pub type App {
   pub readonly pen: Work? = none,
   pub readonly is_running: Bool = false,
   pub speed: Speed = :normal,
+  pub lens: Lens? = none,  // With none, the map is colored by use.
   pub dialog: Dialog? = none,
   bank_pen: Work = :road,  // what the pen goes back to at the end of a bridge
 }
@@ -85,4 +87,8 @@ pub fn App.toggle_running(edit self) {
 pub fn App.run_years(edit self, count: Size) {
   @pen = none
   for _ in 0..count { @town.run_year() }
+}
+
+pub fn App.next_lens(edit self) {
+  @lens = Lens.all.get(if @lens is some(lens) { Int(lens) + 1 } else { 0 })
 }

@@ -15,8 +15,8 @@ pub fn draw(edit frame: Frame, state: App) {
   top = first_visible(grid.row_of(state.cursor), frame.rows, grid.rows)
   route = route_from(state.town, state.cursor)
   for cell in 0..grid.cell_count {
-    var shown = tile_at(state.town, cell)
-    if route.has(cell) { shown.style = route_style }
+    var shown = tile_at(state, cell)
+    if state.lens is none and route.has(cell) { shown.style = route_style }
     if cell == state.cursor { shown.style = cursor_style }
     column = (grid.column_of(cell) - left) * tile_width
     frame.put(column, grid.row_of(cell) - top, shown.text, shown.style)
@@ -31,7 +31,21 @@ fn first_visible(cursor: Int, visible: Int, total: Int) -> Int {
 expect first_visible(3, 20, 40) == 0 and first_visible(25, 20, 40) == 15
 expect first_visible(39, 20, 40) == 20 and first_visible(39, 90, 40) == 0
 
-fn tile_at(place: Town, cell: Cell) -> Tile {
+fn tile_at(state: App, cell: Cell) -> Tile {
+  lens = state.lens else return plain_tile(state.town, cell)
+  if lens.measure(state.town, cell) is some(value) {
+    // The numbers have no space between them, so every other one is bold.
+    var shown = lens.tile(value)
+    shown.style.bold = grid.column_of(cell) % 2 == 0
+    return shown
+  }
+
+  ground = state.town.land.grounds[cell]
+  is_bare = ground is :field | :river and state.town.buildings[cell] is none
+  tiles.faded(if is_bare { "  " } else { plain_tile(state.town, cell).text }, ground.is_wet)
+}
+
+fn plain_tile(place: Town, cell: Cell) -> Tile {
   match place.buildings[cell] {
     some(building) => tiles.building_tile(building)
     none => tiles.ground_tile(place.land, cell)

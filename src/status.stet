@@ -3,6 +3,8 @@ import extra/term_ui as ui
 import extra/tui { Run, Style }
 import ./app { App }
 import ./land { Work }
+import ./tenants { Use }
+import ./tiles { Tile }
 import ./town
 import ./trade
 
@@ -12,6 +14,7 @@ const keys: [(Str, Str)] = [
   ("f", "footpath"),
   ("x", "remove"),
   ("space", "run"),
+  ("c", "color"),
   ("i", "inspect"),
   ("q", "quit"),
 ]
@@ -31,6 +34,30 @@ pub fn header(state: App) {
     wraps: false,
   )
 }
+
+pub fn legend(state: App) {
+  var runs = List<Run>()
+  if state.lens is some(lens) {
+    runs.push(Run { text: "{lens.title} ", style: Style { bold: true } })
+    runs.append(lens.legend().map(run_of))
+    if lens.measure(state.town, state.cursor) is some(value) {
+      runs.push(Run { text: "  here: {value}" })
+    }
+  } else {
+    for use in Use.all {
+      count = state.town.register.count(use).with_noun(use.name, "{use.name}s")
+      runs.extend([run_of(tiles.use_tile(use, 2)), Run { text: " {count}  " }])
+    }
+
+    empty = state.town.buildings.count(building => building?.empty_since is not none)
+    runs.extend([run_of(tiles.empty_tile()), Run { text: " {empty} empty  " }])
+    runs.push(Run { text: state.town.survey.open_jobs().with_noun("job open", "jobs open") })
+  }
+
+  ui.styled_text(runs, wraps: false)
+}
+
+fn run_of(shown: Tile) -> Run { Run { text: shown.text, style: shown.style } }
 
 pub fn key_line() {
   var runs = List<Run>()

@@ -53,6 +53,11 @@ pub fn use_tile(use: Use, stories: Stories) -> Tile {
   }
 }
 
+// A tile in dull colors, for what a lens doesn't measure.
+pub fn faded(text: Str, is_wet: Bool) -> Tile {
+  tile(text, :rgb(125, 130, 135), if is_wet { :rgb(24, 44, 70) } else { :rgb(28, 32, 30) })
+}
+
 // Scatters the marks, so that open ground doesn't look like a grid.
 fn texture(cell: Cell, marks: [Str]) -> Text {
   marks[((u32(cell) *% u32(cell) *% 2_654_435_761) >> 16) % marks.size]

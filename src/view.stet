@@ -5,6 +5,7 @@ import ./app { App }
 import ./dialogs
 import ./grid { Direction }
 import ./land { Work }
+import ./lenses { Lens }
 import ./map_view
 import ./sidebar
 import ./status
@@ -25,11 +26,13 @@ table Move | direction: Direction | arrow: Key | letter: Char | capital: Char {
 pub fn show(edit state: App) {
   status.header(state)
   map_and_sidebar(state)
+  status.legend(state)
   ui.label(status.hint(state), style: Style { color: :yellow })
   status.key_line()
   cursor_keys(edit state)
   pen_keys(edit state)
   time_keys(edit state)
+  lens_keys(edit state)
   if ui.is_pressed(:char('q')) { ui.quit() }
   if ui.is_pressed(:char('i')) { state.dialog = :inspection }
   dialogs.show(edit state)
@@ -87,4 +90,12 @@ fn time_keys(edit state: App) {
   if ui.is_pressed(:char('d')) { state.run_years(10) }
   if ui.is_pressed(:char('+')) or ui.is_pressed(:char('=')) { state.speed = state.speed.faster }
   if ui.is_pressed(:char('-')) { state.speed = state.speed.slower }
+}
+
+fn lens_keys(edit state: App) {
+  if ui.is_pressed(:char('c')) { state.next_lens() }
+  if ui.is_pressed(:char('1')) { state.lens = none }
+  for at, lens in Lens.all {
+    if ui.is_pressed(:char(Char(u8('2' + at)))) { state.lens = lens }
+  }
 }

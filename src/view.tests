@@ -97,7 +97,11 @@ test "a decade fills a street, and the header adds up" {
   var game = Game()
   screen = game.press("rHHHdd")
   book = game.state.town.register
-  expect screen.contains("⌂") and screen.contains("£") and screen.contains("¤")
+  for mark in ["⌂", "£", "¤"] {
+    expect screen.lines()[1..=grid.rows]
+      .any(line => line.contains("{mark}▄") or line.contains("{mark}▆"))
+  }
+
   expect book.departures > 0
   expect screen.contains(
     "Population {book.arrivals - book.departures} = {book.arrivals} arrived - {book.departures} left"
@@ -147,4 +151,25 @@ test "the years wait while a plot is inspected" {
   expect game.wait(5s).contains(" 1800 ")
   game.press(escape)
   expect game.wait(600ms).contains(" 1801 ")
+}
+
+test "the map can be colored by rent, commute, age and traffic" {
+  var game = Game()
+  game.press("rHHnnnllllllj")
+  (place, home) = (copy game.state.town, game.state.cursor)
+  rent = place.register.tenancies[home]?.rent else panic("it's vacant")
+  minutes = place.survey.commutes[home]?.minutes else panic("it has no commute")
+  built = place.buildings[home]?.built else panic("it has no building")
+  for (key, title, value) in [
+    ("2", "Rent, £", rent),
+    ("3", "Commute,", minutes),
+    ("4", "Age,", 1803 - built),
+  ] {
+    screen = game.press(key)
+    expect screen.contains(title) and screen.contains("here: {value}")
+    expect ui.highlighted_text(game.frame()).lines().last() == "{value}"
+  }
+
+  expect game.press("ck").contains("here: {place.survey.traffic[home - grid.columns]}")
+  expect game.press("1").contains("homes")
 }
