@@ -1,7 +1,7 @@
 // What the player is looking at and doing. This module knows nothing about the screen or the keys.
 import ./grid { Cell, Direction }
 import ./land { Land, Refusal, Work }
-import ./lenses { Lens }
+import ./lenses { Baseline, Lens }
 import ./tenants { Tenant }
 import ./town { Town }
 
@@ -18,6 +18,7 @@ pub type Dialog = inspection
 
 pub type App {
   pub readonly town: Town,
+  pub readonly baseline: Baseline,
   pub readonly cursor: Cell,
   // While it's down, each cell that the cursor enters is worked on.
   pub readonly pen: Work? = none,
@@ -30,7 +31,7 @@ pub type App {
 
 pub fn App.new(seed: Int) -> App {
   start = Town(seed, Land(seed))
-  App { cursor: start.land.landing, town: start }
+  App { cursor: start.land.landing, baseline: Baseline(start), town: start }
 }
 
 // The cursor stops at the edge of the map, and at an obstacle to the pen.
@@ -74,9 +75,13 @@ pub fn App.clear_plot(edit self) {
 
 fn App.lay_here(edit self) {
   work = @pen else return
+  before = Baseline(@town)
   @town.lay(@cursor, work) catch refusal {
     if refusal is not :no_change { panic("any other refusal is an obstacle") }
+    return
   }
+
+  if @baseline.year < before.year { @baseline = before }
 }
 
 pub fn App.toggle_running(edit self) {
@@ -88,6 +93,9 @@ pub fn App.run_years(edit self, count: Size) {
   @pen = none
   for _ in 0..count { @town.run_year() }
 }
+
+// Returns what the lens shows for a cell.
+pub fn App.measure(self, cell: Cell) -> Int? { @lens?.measure(@town, @baseline, cell) }
 
 pub fn App.next_lens(edit self) {
   @lens = Lens.all.get(if @lens is some(lens) { Int(lens) + 1 } else { 0 })

@@ -33,7 +33,7 @@ expect first_visible(39, 20, 40) == 20 and first_visible(39, 90, 40) == 0
 
 fn tile_at(state: App, cell: Cell) -> Tile {
   lens = state.lens else return plain_tile(state.town, cell)
-  if lens.measure(state.town, cell) is some(value) {
+  if state.measure(cell) is some(value) {
     // The numbers have no space between them, so every other one is bold.
     var shown = lens.tile(value)
     shown.style.bold = grid.column_of(cell) % 2 == 0

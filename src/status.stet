@@ -38,11 +38,10 @@ pub fn header(state: App) {
 pub fn legend(state: App) {
   var runs = List<Run>()
   if state.lens is some(lens) {
-    runs.push(Run { text: "{lens.title} ", style: Style { bold: true } })
+    since = if lens is :change { " since {state.baseline.year}" } else { "" }
+    runs.push(Run { text: "{lens.title}{since} ", style: Style { bold: true } })
     runs.append(lens.legend().map(run_of))
-    if lens.measure(state.town, state.cursor) is some(value) {
-      runs.push(Run { text: "  here: {value}" })
-    }
+    if state.measure(state.cursor) is some(value) { runs.push(Run { text: "  here: {value}" }) }
   } else {
     for use in Use.all {
       count = state.town.register.count(use).with_noun(use.name, "{use.name}s")

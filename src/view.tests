@@ -173,3 +173,23 @@ test "the map can be colored by rent, commute, age and traffic" {
   expect game.press("ck").contains("here: {place.survey.traffic[home - grid.columns]}")
   expect game.press("1").contains("homes")
 }
+
+test "the last lens compares rents with those before the latest works" {
+  var game = Game()
+  expect game.press("rHHnn6").contains("Change in rent since 1800")
+  before = copy game.state.town.register.tenancies
+
+  // A pen that lays nothing isn't a work.
+  expect game.press("rlr").contains("since 1800")
+  expect game.press("rHnnn").contains("since 1802")
+  for plot, now in game.state.town.register.tenancies {
+    expected = match (before[plot]?.rent, now?.rent) {
+      (some(was), some(rent)) => some(rent - was)
+      (none, some(rent)) => some(rent - 8)
+      (some(was), none) => some(8 - was)
+      (none, none) => none
+    }
+
+    expect game.state.measure(plot) == expected
+  }
+}
