@@ -11,6 +11,7 @@ pub const farm_rent = 8
 const moving_cost = 4
 const shop_overhead = 10
 const goods_price = 76
+const cheap_rent = 40
 const haul_per_minute = 3
 
 pub table Factor | label: Str {
@@ -25,6 +26,7 @@ pub table Factor | label: Str {
   goods          | "Goods shipped"
   haul           | "Carting to landing"
   dear_ground    | "Dear ground"
+  thrift         | "Wants a low rent"
   labor          | "Hands are scarce"
   rivals         | "Rival workshops"
   moving         | "Moving in"
@@ -92,13 +94,16 @@ fn Market.as_shop(self, luck: Int, plot: Cell) -> List<Term> {
   [term(:custom, @survey.custom[plot].pence / 100), term(:overhead, luck - shop_overhead)]
 }
 
-// A workshop needs a yard, which costs more the more that homes and shops pay nearby.
+// A workshop needs a yard, which costs more where the neighbors pay more. And it's loath to pay a
+// high rent anywhere, so it gives only half of what a plot is worth above a cheap one.
 fn Market.as_workshop(self, luck: Int, haul: Size, plot: Cell) -> List<Term> {
-  [
+  var terms: List<Term> = [
     term(:goods, goods_price + @trade + luck),
     term(:haul, -haul_per_minute * haul),
     term(:dear_ground, -@survey.surroundings[plot].going_rent() / 3),
     term(:labor, -@open_jobs),
     term(:rivals, -@workshops / 8),
   ]
+  terms.push(term(:thrift, -max(total(terms) - cheap_rent, 0) / 2))
+  terms
 }

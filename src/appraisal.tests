@@ -54,3 +54,10 @@ test "a tenant would rather stay than move" {
   expect terms_for(:home, street, at(3, 1), has_plot: true)
     == [term(:means, 48), term(:commute, -8)]
 }
+
+test "a workshop holds back on a prime plot, and not on a cheap one" {
+  expect terms_for(:workshop, street, at(1, 1))
+    == [term(:goods, 76), term(:haul, -6), term(:thrift, -15), term(:moving, -4)]
+  expect terms_for(:workshop, ["L###############"], at(15, 1))
+    == [term(:goods, 76), term(:haul, -48), term(:moving, -4)]
+}

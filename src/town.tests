@@ -123,3 +123,17 @@ test "whatever is laid, arrivals and departures are the households that came and
     expect place.population() == after.values().sum()
   }
 }
+
+fn average(values: [Int]) -> Int { values.sum() / values.size }
+
+test "on a long street, workshops gather nearer the landing than homes, and shops where more pass" {
+  var place = Town(each(0..8), land_of(["", "L##############################"]))
+  for _ in 0..40 { place.run_year() }
+  plots = List.filled_by(grid.cell_count, plot => plot)
+  homes = plots.filter(plot => place.register.has(plot, :home))
+  shops = plots.filter(plot => place.register.has(plot, :shop))
+  workshops = plots.filter(plot => place.register.has(plot, :workshop))
+  expect average(workshops.map(grid.column_of)) < average(homes.map(grid.column_of))
+  expect average(shops.map(plot => place.survey.custom[plot].passers))
+    > average(homes.map(plot => place.survey.custom[plot].passers))
+}
