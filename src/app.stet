@@ -14,7 +14,7 @@ pub table Speed | year_length: Duration | faster: Speed | slower: Speed {
   fast          | 150ms                 | :fast         | :normal
 }
 
-pub type Dialog = inspection
+pub type Dialog = inspection | help | quit
 
 pub type App {
   pub readonly town: Town,
@@ -100,3 +100,6 @@ pub fn App.measure(self, cell: Cell) -> Int? { @lens?.measure(@town, @baseline, 
 pub fn App.next_lens(edit self) {
   @lens = Lens.all.get(if @lens is some(lens) { Int(lens) + 1 } else { 0 })
 }
+
+// The landing is the only way that's there from the start.
+pub fn App.has_laid_ways(self) -> Bool { @town.land.grounds.count(ground => ground.is_way) > 1 }

@@ -7,11 +7,13 @@ const years_to_ruin = 15
 
 pub type Stories = Int where 1 <= it <= 3
 
+pub data FormerUse { use: Use, until: Int }
+
 pub data Building {
   use: Use,
   stories: Stories,
   built: Int,
-  former_use: Use? = none,
+  former_use: FormerUse? = none,
   empty_since: Int? = none,
 }
 
@@ -35,7 +37,12 @@ pub fn update(before: Building?, tenancy: Tenancy?, year: Int) -> Building? {
   held = tenancy else return decay(try before, year)
   (use, stories) = (held.tenant().use(), stories_for(held.rent))
   standing = before else return Building { use, stories, built: year }
-  former_use = if use == standing.use { standing.former_use } else { standing.use }
+  former_use = if use == standing.use {
+    standing.former_use
+  } else {
+    FormerUse { use: standing.use, until: year }
+  }
+
   if held.since == year and stories > standing.stories {
     return Building { use, stories, built: year, former_use }
   }

@@ -10,6 +10,8 @@ pub fn show(edit state: App) {
   open = state.dialog else return
   match open {
     :inspection => inspection(edit state)
+    :help => help(edit state)
+    :quit => confirm_quit(edit state)
   }
 }
 
@@ -27,6 +29,42 @@ fn inspection(edit state: App) {
 
     ui.label("↑↓ scroll  Esc close", style: muted)
     close_on_key(edit state, 'i')
+  })
+}
+
+const help_text = """
+  You lay the ways, and newcomers decide the rest. Each vacant plot goes to
+  its highest bidder. Households want to be near work, shops want passing
+  customers, and workshops want cheap ground near the landing.
+
+  arrows, h j k l   move, or five cells at a time with Shift
+  r  road           1 minute a cell, for people and carts
+  b  bridge         the same, over the river
+  f  footpath       2 minutes a cell, and quiet, since it takes no carts
+  x  erase          takes up a way
+  Esc               lifts the pen, which otherwise lays wherever you move
+  Space             runs or pauses the years, and + and - set the speed
+  n, d              run one year, or a decade
+  1 to 6, c         color by use, rent, commute, age, traffic, or the
+                    change in rent since your latest works
+  i, Enter          inspect a plot, with every bid that lost it
+  """
+
+fn help(edit state: App) {
+  ui.dialog("help", "A Town That Builds Itself", width: :fixed(80), () => {
+    ui.text(help_text)
+    ui.label("")
+    ui.label("This valley's seed is {state.town.seed}.  Esc closes this.", style: muted)
+    close_on_key(edit state, '?')
+  })
+}
+
+fn confirm_quit(edit state: App) {
+  ui.dialog("quit", "Quit?", width: :fixed(40), () => {
+    ui.label("The town isn't saved.")
+    ui.label("y or q quit  n or Esc stay", style: muted)
+    if ui.is_pressed(:char('y')) or ui.is_pressed(:char('q')) { ui.quit() }
+    if ui.is_pressed(:char('n')) or ui.is_pressed(:escape) { state.dialog = none }
   })
 }
 

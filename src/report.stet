@@ -51,7 +51,10 @@ fn tenant_facts(place: Town, held: Tenancy, plot: Cell) -> List<Run> {
   tenant = held.tenant()
   building = place.buildings[plot] else panic("a tenant builds as it moves in")
   var lines: List<Run> = [heading(tenant.name()), plain(describe(building))]
-  if building.former_use is some(use) { lines.push(plain("Once a {use.name}")) }
+  if building.former_use is some(former) {
+    lines.push(plain("A {former.use.name} until {former.until}"))
+  }
+
   lines.push(plain("Rent £{held.rent}, leased until {held.lease_end()}"))
   match tenant.profile.kind {
     :household(standing, people) => {

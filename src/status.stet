@@ -5,17 +5,18 @@ import ./app { App }
 import ./land { Work }
 import ./tenants { Use }
 import ./tiles { Tile }
-import ./town
+import ./town { Town }
 import ./trade
 
 const keys: [(Str, Str)] = [
   ("r", "road"),
   ("b", "bridge"),
-  ("f", "footpath"),
-  ("x", "remove"),
+  ("f", "path"),
+  ("x", "erase"),
   ("space", "run"),
   ("c", "color"),
   ("i", "inspect"),
+  ("?", "help"),
   ("q", "quit"),
 ]
 
@@ -61,14 +62,15 @@ fn run_of(shown: Tile) -> Run { Run { text: shown.text, style: shown.style } }
 pub fn key_line() {
   var runs = List<Run>()
   for (key, action) in keys {
+    if not runs.is_empty() { runs.push(Run { text: "  " }) }
     runs.push(Run { text: key, style: Style { color: :cyan, bold: true } })
-    runs.push(Run { text: " {action}  " })
+    runs.push(Run { text: " {action}" })
   }
 
   ui.styled_text(runs, wraps: false)
 }
 
-// Says what the pen is doing, or what to try next.
+// Says what the pen is doing, what to try next, or else what the year has brought.
 pub fn hint(state: App) -> Text {
   if state.obstacle() is some(obstacle) {
     return match obstacle {
@@ -80,12 +82,19 @@ pub fn hint(state: App) -> Text {
   }
 
   if state.pen is some(work) { return "Move to {verb(work)}. Esc lifts the pen." }
-  if state.town.land.grounds.count(ground => ground.is_way) == 1 {
+  if not state.has_laid_ways() {
     return "Press r, and lay a road from the landing with the arrow keys."
   }
 
   if state.town.year == town.first_year { return "Press Space to let the years run." }
-  ""
+  news(state.town)
+}
+
+fn news(place: Town) -> Text {
+  built = place.buildings.count(building => building?.built == place.year)
+  changed = place.buildings.count(building => building?.former_use?.until == place.year)
+  emptied = place.buildings.count(building => building?.empty_since == place.year)
+  "This year: {built} built, {changed} changed use, {emptied} emptied."
 }
 
 table verb(work: Work) -> Str {

@@ -33,7 +33,11 @@ pub fn show(edit state: App) {
   pen_keys(edit state)
   time_keys(edit state)
   lens_keys(edit state)
-  if ui.is_pressed(:char('q')) { ui.quit() }
+  if ui.is_pressed(:char('q')) {
+    if state.has_laid_ways() { state.dialog = :quit } else { ui.quit() }
+  }
+
+  if ui.is_pressed(:char('?')) { state.dialog = :help }
   if ui.is_pressed(:char('i')) { state.dialog = :inspection }
   dialogs.show(edit state)
 }

@@ -193,3 +193,38 @@ test "the last lens compares rents with those before the latest works" {
     expect game.state.measure(plot) == expected
   }
 }
+
+test "the year's news counts the buildings that rose and emptied" {
+  var game = Game()
+  expect game.press("rHHn").contains("This year: 9 built, 0 changed use, 0 emptied.")
+
+  // Taking up the road beside the landing cuts off eight buildings.
+  expect game.press("Lllllxn").contains("0 changed use, 8 emptied.")
+}
+
+test "the keys and the help fit on a screen of 80 by 24" {
+  var game = Game((80, 24))
+  expect game.press("").contains("q quit")
+  screen = game.press("?")
+  expect screen.contains("You lay the ways") and screen.contains("seed is 1.")
+  expect not game.press(escape).contains("You lay the ways")
+}
+
+test "q asks first, once there's a town to lose" {
+  var game = Game()
+  expect game.press("rhq").contains("Quit?")
+  expect not game.press("n").contains("Quit?") and not game.session.has_quit()
+  game.press("qy")
+  expect game.session.has_quit()
+}
+
+test "any keys can be pressed on a screen of any size" (choices: [u8; 30], columns: u8, rows: u8) {
+  keys = "hjklhjklHJKLrbfx\r\x1b nd+-c123456i?".char_list()
+  var game = Game((columns, rows % 40))
+  game.press("rHn")
+  for choice in choices {
+    game.press("{keys[choice % keys.size]}")
+    book = game.state.town.register
+    expect game.state.town.population() == book.arrivals - book.departures
+  }
+}
