@@ -1,6 +1,5 @@
-// Types into the built program, PROGRAM, on a terminal of its own, and checks what it draws.
-//
-// Keep this to starting, a key or two and quitting. Test whole screens with a ui.Session.
+// Plays the built program, PROGRAM, on a terminal of its own: it covers the whole valley in
+// streets, runs three centuries, inspects a plot and quits.
 import exec
 import net
 import settings
@@ -10,9 +9,36 @@ import extra/tui
 // Plays the program's output on `screen`, which is a terminal emulator, until that shows `text`.
 fn wait_for(terminal: net.Conn, edit screen: tui.Pane, text: Str) {
   while not screen.frame(0).text().contains(text) {
-    output = tasks.limit_waits(10s, () => terminal.next()) catch _ { none }
+    output = tasks.limit_waits(30s, () => terminal.next()) catch _ { none }
     _ = screen.push(output else panic("it didn't show {text}, but {screen.frame(0).text()}"))
   }
+}
+
+fn press(terminal: net.Conn, edit screen: tui.Pane, keys: Str, expected: Str) {
+  terminal.add(keys.bytes)
+  wait_for(terminal, edit screen, expected)
+}
+
+fn play(terminal: net.Conn, edit screen: tui.Pane) {
+  wait_for(terminal, edit screen, "lay a road from the landing")
+
+  // Every third row is a street, laid eastward and bridged on the way back. Two roads join them.
+  press(terminal, edit screen, "HHHHKKK", "No route")
+  for _ in 0..8 {
+    press(terminal, edit screen, "r{"l".repeat(39)}b{"h".repeat(39)}r", "Press Space")
+    press(terminal, edit screen, "jjj?", "You lay the ways")
+    press(terminal, edit screen, "?", "Field")
+  }
+
+  press(terminal, edit screen, "LLrKKKKKrLLLLrJJJJJr", "min on foot from the landing")
+  for decade in 1..=30 {
+    press(terminal, edit screen, "d", " {1800 + 10 * decade}  paused")
+  }
+
+  press(terminal, edit screen, "KKkHHh2", "Rent, £ a year")
+  press(terminal, edit screen, "Hji", "Auction of")
+  press(terminal, edit screen, "iq", "Quit?")
+  terminal.add("y".bytes)
 }
 
 fn main() {
@@ -20,16 +46,15 @@ fn main() {
   options = exec.Start {
     input: :terminal,
     output: :terminal,
-    rows: 24,
-    columns: 80,
+    rows: 28,
+    columns: 120,
     input_permit: exec.any_input(),
   }
 
   :started(child) = exec.start("{program} 1", options) else panic("it didn't start")
   terminal = Exec.stream(child, :input) else panic("it has no terminal")
-  var screen = tui.Pane.new(80, 24, 0)
-  wait_for(terminal, edit screen, "◆◆")
-  terminal.add("q".bytes)
+  var screen = tui.Pane.new(120, 28, 0)
+  play(terminal, edit screen)
 
   // Read to the end, since it can't end while the terminal's buffer is full.
   while tasks.limit_waits(10s, () => terminal.next()) is not none {}
