@@ -5,6 +5,8 @@ import ./tenants { Use }
 // How long an empty building lasts before the plot goes back to being a field.
 const years_to_ruin = 15
 
+const years_to_wear_out = 70
+
 pub type Stories = Int where 1 <= it <= 3
 
 pub data FormerUse { use: Use, until: Int }
@@ -24,7 +26,7 @@ table stories_for(rent: Int) -> Stories {
 }
 
 // Returns what stands on a plot, given what stood there before and who has it now. A tenant who
-// signs a lease rebuilds if the rent calls for a taller building.
+// signs a lease rebuilds if the building is worn out, or the rent calls for a taller one.
 pub fn update(before: Building?, tenancy: Tenancy?, year: Int) -> Building? {
   claim if tenancy is some(held) {
     result is some(building)
@@ -43,7 +45,8 @@ pub fn update(before: Building?, tenancy: Tenancy?, year: Int) -> Building? {
     FormerUse { use: standing.use, until: year }
   }
 
-  if held.since == year and stories > standing.stories {
+  is_worn_out = year - standing.built >= years_to_wear_out
+  if held.since == year and (stories > standing.stories or is_worn_out) {
     return Building { use, stories, built: year, former_use }
   }
 

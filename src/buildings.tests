@@ -30,3 +30,9 @@ test "an empty building can be taken again, until it falls down" {
   expect update(empty, leased("H", 1830, 20), 1830) == cottage
   expect update(empty, none, 1835) is none and update(none, none, 1835) is none
 }
+
+test "a worn-out building is replaced at its next lease" {
+  expect update(cottage, leased("H", 1870, 20), 1870) == cottage
+  expect update(cottage, leased("H", 1870, 20), 1871) == cottage
+  expect update(cottage, leased("H", 1871, 20), 1871) == Building { ..cottage, built: 1871 }
+}
