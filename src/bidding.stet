@@ -25,6 +25,12 @@ pub fn collect_lots(market: Market, book: Register) -> List<Lot> {
     market.map.grounds[lot.plot] == :field and book.tenancies[lot.plot] is none
   }
 
+  claim every plot: Cell {
+    if market.map.grounds[plot] == :field and book.tenancies[plot] is none {
+      any lot in result { lot.plot == plot }
+    }
+  }
+
   var lots = List<Lot>()
   for plot in 0..cell_count {
     if market.map.grounds[plot] is :field and book.tenancies[plot] is none {

@@ -61,6 +61,9 @@ pub fn Town.reappraise(self, plot: Cell) -> List<Term>? {
 // A tenant who's in the way bids for the vacant plots at once, and leaves town if none will do.
 pub fn Town.lay(edit self, cell: Cell, work: Work) {
   claim if fails { identical(self, old self) }
+  claim every other: Cell {
+    other == cell or @land.grounds[other] == (old @land).grounds[other]
+  }
 
   trade_level = @trade()
   @land.lay(cell, work)
@@ -140,6 +143,11 @@ fn review_rents(edit book: Register, market: Market, year: Int) {
 fn hold_auctions(edit book: Register, market: Market, year: Int) {
   claim book.seekers.is_empty()
   claim if is_on_fields(market.map, old book) { is_on_fields(market.map, book) }
+
+  // Only vacant plots are sold, so nobody loses a plot here.
+  claim every plot: Cell {
+    (old book).tenancies[plot] is none or book.tenancies[plot] == (old book).tenancies[plot]
+  }
 
   for sale in take auction.sell_all(bidding.collect_lots(market, book)) { book.settle(sale, year) }
   book.dismiss_seekers()
