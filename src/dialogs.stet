@@ -41,7 +41,7 @@ const help_text = """
   r  road           1 minute a cell, for people and carts
   b  bridge         the same, over the river
   f  footpath       2 minutes a cell, and quiet, since it takes no carts
-  x  erase          takes up a way
+  x  erase          takes up a way. One that's cut off is drawn in red
   Esc               lifts the pen, which otherwise lays wherever you move
   Space             runs or pauses the years, and + and - set the speed
   n, d              run one year, or a decade

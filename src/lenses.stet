@@ -67,7 +67,11 @@ fn digits(value: Int) -> Text {
 
 pub fn Lens.legend(self) -> List<Tile> {
   var swatches: List<Tile> = [@swatch(0, " <{@steps[0]} ")]
-  for at, step in @steps { swatches.push(@swatch(at + 1, " {step}+ ")) }
+  for at, step in @steps {
+    label = if @steps.get(at + 1) is some(next) { " {step}…{next - 1} " } else { " {step}+ " }
+    swatches.push(@swatch(at + 1, label))
+  }
+
   swatches
 }
 

@@ -46,14 +46,23 @@ fn tile_at(state: App, cell: Cell) -> Tile {
 }
 
 fn plain_tile(place: Town, cell: Cell) -> Tile {
-  match place.buildings[cell] {
-    some(building) => tiles.building_tile(building)
-    none => tiles.ground_tile(place.land, cell)
-  }
+  if place.buildings[cell] is some(building) { return tiles.building_tile(building) }
+  shown = tiles.ground_tile(place.land, cell)
+  is_cut_off = place.land.grounds[cell].is_way and place.survey.walks.minutes(cell) is none
+  if is_cut_off { tiles.cut_off(shown) } else { shown }
 }
 
 // Returns a household's way to work, or a workshop's to the landing.
 fn route_from(place: Town, plot: Cell) -> List<Cell> {
   if place.survey.commutes[plot] is some(commute) { return commute.path }
   if place.register.has(plot, :workshop) { place.survey.hauls.path_back(plot) } else { [] }
+}
+
+test "a way is drawn in a warning color until it's joined to the landing" {
+  var place = Town(1, App.new(1).town.land)
+  far = place.land.landing - 2
+  place.lay(far, :road)
+  expect plain_tile(place, far) == tiles.cut_off(tiles.ground_tile(place.land, far))
+  place.lay(far + 1, :road)
+  expect plain_tile(place, far) == tiles.ground_tile(place.land, far)
 }

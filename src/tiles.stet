@@ -13,8 +13,9 @@ pub fn tile(text: Str, color: Color, background: Color) -> Tile {
   Tile { text, style: Style { color, background } }
 }
 
-const grass: Color = :rgb(58, 84, 48)
-const tuft: Color = :rgb(84, 114, 66)
+// A duller green would turn gray on a terminal with 256 colors.
+const grass: Color = :rgb(28, 86, 32)
+const tuft: Color = :rgb(74, 126, 70)
 const water: Color = :rgb(36, 84, 140)
 const ripple: Color = :rgb(96, 150, 205)
 const gravel: Color = :rgb(232, 218, 180)
@@ -53,9 +54,14 @@ pub fn use_tile(use: Use, stories: Stories) -> Tile {
   }
 }
 
+// Marks a way that the landing has no route to, so that a gap in a road gets noticed.
+pub fn cut_off(shown: Tile) -> Tile {
+  tile(shown.text, :rgb(255, 110, 100), shown.style.background)
+}
+
 // A tile in dull colors, for what a lens doesn't measure.
 pub fn faded(text: Str, is_wet: Bool) -> Tile {
-  tile(text, :rgb(125, 130, 135), if is_wet { :rgb(24, 44, 70) } else { :rgb(28, 32, 30) })
+  tile(text, :rgb(125, 130, 135), if is_wet { :rgb(10, 34, 84) } else { :rgb(28, 32, 30) })
 }
 
 // Scatters the marks, so that open ground doesn't look like a grid.
