@@ -15,3 +15,29 @@
 5. Each household has exactly one home, and no plot has two tenants.
 6. I lay only roads, bridges and footpaths, and nobody else changes them. Buildings stand only on
    fields.
+
+## Other rules that a player would notice
+- Ways cost nothing, and can be taken up again. The valley is 40 cells by 24.
+- A plot has one tenant, and opens only onto the ways on its four sides.
+- Nobody bids for a plot that has no route from the landing, or bids less than the £8 that a field
+  earns.
+- Of equal bids, the one made first wins, and those already in town bid before newcomers.
+- The winner pays their bid. After that, the rent is reset each year to what the plot is worth to
+  them. If that's under £8, they give it up and bid for another.
+- A tenant bids £4 less for any plot but the one that they have, for the cost of moving.
+- When a lease ends, about one tenant in seven leaves town without bidding.
+- A newcomer who wins no plot counts as neither an arrival nor a departure.
+- Jobs go to the households with the shortest commutes, and are matched again after every change. A
+  household that can reach no job bids near an open one, or else leaves.
+- One workshop comes to look each year. So do up to two shops, while there's less than one for every
+  eight households.
+- "Nearby" is measured along routes too: six minutes for a shop, and four for a workshop's noise and
+  for the price of ground.
+- A tenant who signs a lease rebuilds if their rent calls for a taller building, or if it's 70 years old. An empty
+  building falls down after 15 years.
+- A plot shows the auction that its present tenant won. An empty one shows none.
+- The pen never turns a tenant out unless the player presses Enter. The tenant then bids for the
+  vacant plots at once, and leaves town if none will do.
+- A road may replace a footpath, but a footpath that meets a road leaves it a road.
+- Putting a pen down pauses the years, and they wait while a dialog is open.
+- The player's "latest works" are all that she laid or took up in the last year in which she did any.
