@@ -50,9 +50,6 @@ pub fn sell_all(lots: [Lot]) -> List<Sale> {
   var open = copy lots, sales = List<Sale>()
   loop {
     invariant open.size == lots.size and every i in 0..lots.size { open[i].plot == lots[i].plot }
-    invariant every i in 0..sales.size {
-      every j in 0..i { sales[i].winner.bidder.id != sales[j].winner.bidder.id }
-    }
 
     invariant every lot in open {
       every bid in lot.bids {

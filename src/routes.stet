@@ -38,6 +38,8 @@ pub fn Routes.new(map: Land, mode: Mode, origin: Cell) -> Routes {
   var queue: List<Cell> = [origin], done = 0
   while done < queue.size {
     invariant is_traceable(map, mode, origin, arrivals)
+
+    // Only a queued cell can still offer a quicker journey, so an empty queue means that none can.
     invariant every cell: Cell {
       queue[done..].has(cell) or has_no_shortcut(map, mode, origin, arrivals, cell)
     }

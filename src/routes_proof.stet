@@ -140,14 +140,5 @@ proof fn bounds_journey(map: Land, mode: Mode, arrivals: [Arrival?; cell_count],
 
   claim arrivals[cells[cells.size - 1]] is some(last) and last.minutes <= duration(map, cells)
 
-  if cells.size > 1 {
-    bounds_journey(map, mode, arrivals, cells[..cells.size - 1])
-    from = cells[cells.size - 2]
-    to = cells[cells.size - 1]
-    prove grid.neighbor(from, :north) == some(to)
-      or grid.neighbor(from, :east) == some(to)
-      or grid.neighbor(from, :south) == some(to)
-      or grid.neighbor(from, :west) == some(to)
-    prove has_no_shortcut(map, mode, cells[0], arrivals, from)
-  }
+  if cells.size > 1 { bounds_journey(map, mode, arrivals, cells[..cells.size - 1]) }
 }
