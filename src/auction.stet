@@ -88,10 +88,11 @@ spec fn is_from(sale: Sale, lot: Lot) -> Bool {
     and every bid in sale.losers { lot.bids.has(bid) }
 }
 
-// Either the bidder won a plot no later than this one was sold, or this bid is among its losers.
+// Either the bidder won a plot no later than this one was sold, and with a bid at least as high, or
+// this bid is among its losers.
 spec fn is_answered(sales: [Sale], plot: Cell, bid: Bid) -> Bool {
   any i in 0..sales.size {
-    (sales[i].winner.bidder.id == bid.bidder.id
+    ((sales[i].winner.bidder.id == bid.bidder.id and sales[i].winner.amount >= bid.amount)
         or (sales[i].plot == plot and sales[i].losers.has(bid)))
       and every j in 0..i { sales[j].plot != plot }
   }
@@ -100,19 +101,43 @@ spec fn is_answered(sales: [Sale], plot: Cell, bid: Bid) -> Bool {
 // Returns none if no lot has a bid.
 fn most_wanted(lots: [Lot]) -> Size? {
   claim if result is some(at) {
-    at < lots.size
+    at < lots.size and any top in lots[at].bids { is_ceiling(lots, top.amount) }
   } else {
     every lot in lots { lot.bids.is_empty() }
   }
 
   var best: (Size, Int)? = none
   for at, lot in lots {
-    for bid in lot.bids {
+    invariant if best is some((leader, amount)) {
+      has_bid_of(lots, leader, amount) and is_ceiling(lots[..at], amount)
+    } else {
+      every earlier in lots[..at] { earlier.bids.is_empty() }
+    }
+
+    for seen, bid in lot.bids {
+      invariant if best is some((leader, amount)) {
+        has_bid_of(lots, leader, amount)
+          and is_ceiling(lots[..at], amount)
+          and every earlier in lot.bids[..seen] { earlier.amount <= amount }
+      } else {
+        seen == 0 and every earlier in lots[..at] { earlier.bids.is_empty() }
+      }
+
       if best is not some((_, amount)) or bid.amount > amount { best = (at, bid.amount) }
     }
   }
 
   best?.0
+}
+
+spec fn has_bid_of(lots: [Lot], at: Size, amount: Int) -> Bool {
+  at < lots.size and any bid in lots[at].bids { bid.amount == amount }
+}
+
+spec fn is_ceiling(lots: [Lot], amount: Int) -> Bool {
+  every lot in lots {
+    every bid in lot.bids { bid.amount <= amount }
+  }
 }
 
 // Returns the lot with only the bids that still stand after a sale.
