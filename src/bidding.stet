@@ -19,6 +19,45 @@ pub fn market_of(map: Land, book: Register, found: Survey, trade: Int) -> Market
   }
 }
 
+pub data Bidder { tenant: Tenant, prospect: Prospect }
+
+// Returns every seeker, in the order that they bid in.
+pub fn list_bidders(market: Market, book: Register) -> List<Bidder> {
+  claim result.size == book.seekers.size
+  claim every i, entry in book.seekers.entry_list() {
+    stands_for(result[i], entry.key, entry.value)
+  }
+
+  var bidders = List<Bidder>(), openings = list_openings(market.survey)
+  for id, seeker in book.seekers {
+    tenant = Tenant { id, profile: seeker.profile }
+    work = if tenant.use() is :home { job_for(seeker, market.survey, edit openings) } else { none }
+    prospect = market.prospect(seeker.profile, work, seeker.former_plot)
+    bidders.push(Bidder { tenant, prospect })
+  }
+
+  bidders
+}
+
+spec fn stands_for(bidder: Bidder, id: Size, seeker: Seeker) -> Bool {
+  bidder.tenant.id == id
+    and bidder.tenant.profile == seeker.profile
+    and bidder.prospect.profile == seeker.profile
+    and bidder.prospect.plot == seeker.former_plot
+}
+
+// A bidder offers what a plot is worth to it, unless that's less than a field earns.
+pub fn Bidder.offer(self, market: Market, plot: Cell) -> Bid? {
+  claim if market.appraise(@prospect, plot) is some(terms) and appraisal.total(terms) >= farm_rent {
+    result is some(bid) and bid.bidder == @tenant and bid.amount == appraisal.total(terms)
+  } else {
+    result is none
+  }
+
+  amount = appraisal.total(try market.appraise(@prospect, plot))
+  if amount >= farm_rent { Bid { bidder: @tenant, amount } } else { none }
+}
+
 // Returns a lot for each vacant field.
 pub fn collect_lots(market: Market, book: Register) -> List<Lot> {
   claim every lot in result {
@@ -31,21 +70,16 @@ pub fn collect_lots(market: Market, book: Register) -> List<Lot> {
     }
   }
 
+  // A lot has every offer for its plot and no other bid, however many there are.
+  claim every lot in result {
+    lot.bids == list_bidders(market, book).filter_map(bidder => bidder.offer(market, lot.plot))
+  }
+
+  bidders = list_bidders(market, book)
   var lots = List<Lot>()
   for plot in 0..cell_count {
     if market.map.grounds[plot] is :field and book.tenancies[plot] is none {
-      lots.push(Lot { plot, bids: [] })
-    }
-  }
-
-  var openings = list_openings(market.survey)
-  for id, seeker in book.seekers {
-    bidder = Tenant { id, profile: seeker.profile }
-    work = if bidder.use() is :home { job_for(seeker, market.survey, edit openings) } else { none }
-    prospect = market.prospect(seeker.profile, work, seeker.former_plot)
-    for edit lot in lots {
-      amount = appraisal.total(market.appraise(prospect, lot.plot) else continue)
-      if amount >= farm_rent { lot.bids.push(Bid { bidder, amount }) }
+      lots.push(Lot { plot, bids: bidders.filter_map(bidder => bidder.offer(market, plot)) })
     }
   }
 

@@ -1,4 +1,5 @@
 import ./sketch { at, land_of, profile_of, register_of, survey_of }
+import ./tenants { Profile }
 
 // Returns each plot that has bids, with their amounts.
 fn bids_in(lines: [Str], book: Register) -> List<(Cell, List<Int>)> {
@@ -25,4 +26,20 @@ test "a household that moves keeps its job, and one with no job doesn't bid" {
   book.vacate(at(1, 1))
   _ = book.invite(profile_of(:home))
   expect bids_in(lines, book) == [(at(9, 0), [26]), (at(0, 1), [42]), (at(1, 1), [44])]
+}
+
+test "a lot takes every bid, however many there are" {
+  lines = ["L#."]
+  var book = register_of(lines)
+  for _ in 0..100 { _ = book.invite(profile_of(:workshop)) }
+  expect bids_in(lines, book).map(((plot, bids)) => (plot, bids.size))
+    == [(at(2, 0), 100), (at(0, 1), 100), (at(1, 1), 100)]
+}
+
+test "a bid of what a field earns is taken, and one of a pound less isn't" {
+  // The last plot on the street is 19 minutes from the landing, and a laborer offers £6 for it.
+  lines = ["L##################"]
+  var book = register_of(lines)
+  for luck in [1, 2] { _ = book.invite(Profile { ..profile_of(:home), luck }) }
+  expect bids_in(lines, book).has((at(18, 1), [8]))
 }
