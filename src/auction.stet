@@ -90,7 +90,7 @@ spec fn is_from(sale: Sale, lot: Lot) -> Bool {
 
 // Either the bidder won a plot no later than this one was sold, and with a bid at least as high, or
 // this bid is among its losers.
-spec fn is_answered(sales: [Sale], plot: Cell, bid: Bid) -> Bool {
+pub spec fn is_answered(sales: [Sale], plot: Cell, bid: Bid) -> Bool {
   any i in 0..sales.size {
     ((sales[i].winner.bidder.id == bid.bidder.id and sales[i].winner.amount >= bid.amount)
         or (sales[i].plot == plot and sales[i].losers.has(bid)))

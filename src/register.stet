@@ -95,6 +95,11 @@ pub fn Register.settle(edit self, take sale: Sale, year: Int) {
   require @seekers.get(sale.winner.bidder.id)?.profile == some(sale.winner.bidder.profile)
 
   claim @tenant(sale.plot) == some(sale.winner.bidder)
+  claim @tenancies[sale.plot] is some(held)
+    and held.sale.value == sale
+    and held.since == year
+    and held.rent == sale.winner.amount
+
   claim every other: Cell {
     other == sale.plot or @tenancies[other] == (old @tenancies)[other]
   }

@@ -1,12 +1,14 @@
 // The town, and the two things that change it: the player's works, and the passing of a year.
+part town_proof
+
 import random { Rng }
 import ./appraisal { Market, Term, farm_rent }
-import ./auction
-import ./bidding
+import ./auction { Bid, Sale }
+import ./bidding { Bidder }
 import ./buildings { Building }
 import ./grid { Cell, cell_count }
 import ./land { Land, Work }
-import ./register { Register }
+import ./register { Register, Tenancy }
 import ./survey { Survey }
 import ./tenants { Profile }
 import ./trade
@@ -149,7 +151,37 @@ fn hold_auctions(edit book: Register, market: Market, year: Int) {
     (old book).tenancies[plot] is none or book.tenancies[plot] == (old book).tenancies[plot]
   }
 
-  for sale in take auction.sell_all(bidding.collect_lots(market, book)) { book.settle(sale, year) }
+  // Each vacant field goes to its highest bidder, and keeps the bids that lost it.
+  claim are_fair_auctions(market, bidding.list_bidders(market, old book), old book, book, year)
+
+  spec bidders = bidding.list_bidders(market, book)
+  lots = bidding.collect_lots(market, book)
+  sales = auction.sell_all(lots)
+  for done, sale in sales {
+    invariant every earlier in sales[..done] { is_settled(book, earlier, year) }
+    invariant every plot: Cell {
+      book.tenancies[plot] == (old book).tenancies[plot]
+        or any earlier in sales[..done] { earlier.plot == plot }
+    }
+
+    book.settle(sale, year)
+  }
+
+  // Each offer is in its plot's lot, and each bid in a lot is honored.
+  prove every lot in lots {
+    every bidder in bidders {
+      if bidder.offer(market, lot.plot) is some(bid) { is_honored(book, lot.plot, bid) }
+    }
+  } by {
+    if bidder.offer(market, lot.plot) is some(bid) {
+      prove lot.bids.has(bid)
+      settling_honors(book, sales, year, lot.plot, bid)
+    }
+  }
+
+  // Each bid in a sale came from its lot, and so is an offer.
+  prove every sale in sales { has_only_offers(market, bidders, sale) }
+
   book.dismiss_seekers()
 }
 

@@ -1,0 +1,63 @@
+// The rules for who holds each plot after the auctions, in terms of the register alone.
+part of town
+
+// `before` is the register as the bidding opens, and `after` is the one that the auctions leave.
+spec fn are_fair_auctions(
+  market: Market,
+  bidders: [Bidder],
+  before: Register,
+  after: Register,
+  year: Int,
+) -> Bool {
+  every plot: Cell {
+    if before.tenancies[plot] is not none or market.map.grounds[plot] != :field {
+      after.tenancies[plot] == before.tenancies[plot]
+    } else {
+      (if after.tenancies[plot] is some(held) { is_won(market, bidders, held, year) })
+        and every bidder in bidders {
+          if bidder.offer(market, plot) is some(bid) { is_honored(after, plot, bid) }
+        }
+    }
+  }
+}
+
+// The lease is new, the rent is the winning bid, and none of the sale's bids was made up.
+spec fn is_won(market: Market, bidders: [Bidder], held: Tenancy, year: Int) -> Bool {
+  held.since == year
+    and held.rent == held.sale.winner.amount
+    and has_only_offers(market, bidders, held.sale.value)
+}
+
+spec fn has_only_offers(market: Market, bidders: [Bidder], sale: Sale) -> Bool {
+  is_offered(market, bidders, sale.plot, sale.winner)
+    and every bid in sale.losers { is_offered(market, bidders, sale.plot, bid) }
+}
+
+spec fn is_offered(market: Market, bidders: [Bidder], plot: Cell, bid: Bid) -> Bool {
+  any bidder in bidders { bidder.offer(market, plot) == some(bid) }
+}
+
+// Either the plot went for at least this much and shows this bid as a loser, or the bidder holds
+// this plot or another, which it won with a bid at least as high.
+spec fn is_honored(book: Register, plot: Cell, bid: Bid) -> Bool {
+  (book.tenancies[plot] is some(held) and held.rent >= bid.amount and held.sale.losers.has(bid))
+    or any won: Cell {
+      book.tenancies[won] is some(held)
+        and held.tenant().id == bid.bidder.id
+        and held.rent >= bid.amount
+    }
+}
+
+spec fn is_settled(book: Register, sale: Sale, year: Int) -> Bool {
+  book.tenancies[sale.plot] is some(held)
+    and held.sale.value == sale
+    and held.since == year
+    and held.rent == sale.winner.amount
+}
+
+proof fn settling_honors(book: Register, sales: [Sale], year: Int, plot: Cell, bid: Bid) {
+  require auction.is_answered(sales, plot, bid)
+  require every sale in sales { is_settled(book, sale, year) }
+
+  claim is_honored(book, plot, bid)
+}
