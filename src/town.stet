@@ -67,13 +67,25 @@ pub fn Town.lay(edit self, cell: Cell, work: Work) {
     other == cell or @land.grounds[other] == (old @land).grounds[other]
   }
 
+  // The vacant plots go by auction if a tenant is turned out. Otherwise nobody is disturbed.
+  claim if succeeds and (old @register).tenancies[cell] is not none {
+    is_auctioned(
+      bidding.market_of(@land, old @register, Survey(@land, old @register), @trade()),
+      turned_out(old @register, cell),
+      @register,
+      @year,
+    )
+  } else {
+    identical(@register, old @register)
+  }
+
   trade_level = @trade()
   @land.lay(cell, work)
   @buildings[cell] = none
   if @register.tenancies[cell] is not none {
     found = Survey(@land, @register)
     market = bidding.market_of(@land, @register, found, trade_level)
-    @register.vacate(cell)
+    @register = turned_out(@register, cell)
     hold_auctions(edit @register, market, @year)
     update_buildings(edit @buildings, @register, @year)
   }
@@ -81,19 +93,41 @@ pub fn Town.lay(edit self, cell: Cell, work: Work) {
   @survey = Frozen.of(Survey(@land, @register))
 }
 
+fn turned_out(take book: Register, plot: Cell) -> Register {
+  book.vacate(plot)
+  book
+}
+
 pub fn Town.run_year(edit self) {
   claim @land == old @land and @year == old @year + 1
 
+  // Plots are valued by the town as it stood, and by the new year's trade.
+  spec new_trade = trade.level(old @seed, old @year + 1 - first_year)
+  spec prices = bidding.market_of(old @land, old @register, old @survey.value, new_trade)
+
+  // Every field that's vacant when the bidding opens goes by auction.
+  claim is_auctioned(prices, open_bidding(old @register, prices, @seed, @year), @register, @year)
+
   @year += 1
-  var rng = random.stream(@seed, @year)
   market = bidding.market_of(@land, @register, @survey.value, @trade())
-  newcomers = choose_newcomers(@register, market, edit rng)
-  retire_some(edit @register, @year, edit rng)
-  review_rents(edit @register, market, @year)
-  for profile in newcomers { _ = @register.invite(profile) }
+  @register = open_bidding(@register, market, @seed, @year)
   hold_auctions(edit @register, market, @year)
   update_buildings(edit @buildings, @register, @year)
   @survey = Frozen.of(Survey(@land, @register))
+}
+
+// Returns the register as the year's bidding opens, with the rents reviewed and the newcomers in.
+fn open_bidding(take book: Register, market: Market, seed: Int, year: Int) -> Register {
+  claim every plot: Cell {
+    result.tenancies[plot] is none or (old book).tenancies[plot] is not none
+  }
+
+  var rng = random.stream(seed, year)
+  newcomers = choose_newcomers(book, market, edit rng)
+  retire_some(edit book, year, edit rng)
+  review_rents(edit book, market, year)
+  for profile in newcomers { _ = book.invite(profile) }
+  book
 }
 
 // A household comes for each open job, and a workshop and up to two shops come to try their luck.
@@ -152,7 +186,7 @@ fn hold_auctions(edit book: Register, market: Market, year: Int) {
   }
 
   // Each vacant field goes to its highest bidder, and keeps the bids that lost it.
-  claim are_fair_auctions(market, bidding.list_bidders(market, old book), old book, book, year)
+  claim is_auctioned(market, old book, book, year)
 
   spec bidders = bidding.list_bidders(market, book)
   lots = bidding.collect_lots(market, book)

@@ -2,6 +2,10 @@
 part of town
 
 // `before` is the register as the bidding opens, and `after` is the one that the auctions leave.
+spec fn is_auctioned(market: Market, before: Register, after: Register, year: Int) -> Bool {
+  are_fair_auctions(market, bidding.list_bidders(market, before), before, after, year)
+}
+
 spec fn are_fair_auctions(
   market: Market,
   bidders: [Bidder],
