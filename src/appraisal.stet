@@ -75,6 +75,11 @@ pub fn Market.reappraise(self, profile: Profile, plot: Cell) -> List<Term>? {
   @appraise(@prospect(profile, @survey.commutes[plot]?.workplace, plot), plot)
 }
 
+// Returns the total of `reappraise`.
+pub fn Market.worth(self, profile: Profile, plot: Cell) -> Int? {
+  total(try @reappraise(profile, plot))
+}
+
 fn term(factor: Factor, pounds: Int) -> Term { Term { factor, pounds } }
 
 fn Market.as_home(self, standing: Standing, luck: Int, commute: Size, plot: Cell) -> List<Term> {

@@ -67,9 +67,17 @@ pub fn Register.count(self, use: Use) -> Size {
   @tenancies.count(tenancy => tenancy?.tenant().use() == use)
 }
 
+// The tenant has given up this plot, and may bid for another.
+pub spec fn Register.is_moving(self, tenant: Tenant, plot: Cell) -> Bool {
+  @seekers.get(tenant.id) is some(seeker)
+    and seeker.profile == tenant.profile
+    and seeker.former_plot == some(plot)
+}
+
 // Lets a newcomer bid.
 pub fn Register.invite(edit self, profile: Profile) -> Tenant {
   claim @tenancies == old @tenancies and @arrivals == old @arrivals
+  claim every id, seeker in old @seekers { @seekers.get(id) == some(seeker) }
 
   id = @next_id
   @next_id += 1
@@ -83,6 +91,9 @@ pub fn Register.vacate(edit self, plot: Cell) {
   claim every other: Cell {
     other == plot or @tenancies[other] == (old @tenancies)[other]
   }
+
+  claim (old self).tenant(plot) is some(mover) and @is_moving(mover, plot)
+  claim every id, seeker in old @seekers { @seekers.get(id) == some(seeker) }
 
   tenant = @tenant(plot) else panic("only a plot with a tenant is vacated")
   @tenancies[plot] = none
@@ -112,6 +123,10 @@ pub fn Register.settle(edit self, take sale: Sale, year: Int) {
 
 pub fn Register.set_rent(edit self, plot: Cell, rent: Int) {
   claim every cell: Cell { @tenant(cell) == (old self).tenant(cell) }
+  claim (old @tenancies)[plot] is some(was) and @tenancies[plot] == some(Tenancy { ..was, rent })
+  claim every other: Cell {
+    other == plot or @tenancies[other] == (old @tenancies)[other]
+  }
 
   held = @tenancies[plot] else panic("only a plot with a tenant pays rent")
   @tenancies[plot] = Tenancy { ..held, rent }

@@ -34,6 +34,11 @@ pub type Town {
   claim is_on_fields(@land, @register)
   claim every plot: Cell { @buildings[plot] is none or @land.grounds[plot] == :field }
 
+  // Nobody holds a plot for less than it would earn as a field.
+  claim every plot: Cell {
+    if @register.tenancies[plot] is some(held) { held.rent >= farm_rent }
+  }
+
   // No travel time is left over from a way that has since changed.
   claim identical(@survey.value, Survey(@land, @register))
 
@@ -105,6 +110,14 @@ pub fn Town.run_year(edit self) {
   spec new_trade = trade.level(old @seed, old @year + 1 - first_year)
   spec prices = bidding.market_of(old @land, old @register, old @survey.value, new_trade)
 
+  // A rent follows the plot's worth, down as well as up, and no lease is cut short but by that.
+  claim are_reviewed(
+    prices,
+    old @register,
+    open_bidding(old @register, prices, @seed, @year),
+    @year,
+  )
+
   // Every field that's vacant when the bidding opens goes by auction.
   claim is_auctioned(prices, open_bidding(old @register, prices, @seed, @year), @register, @year)
 
@@ -118,9 +131,7 @@ pub fn Town.run_year(edit self) {
 
 // Returns the register as the year's bidding opens, with the rents reviewed and the newcomers in.
 fn open_bidding(take book: Register, market: Market, seed: Int, year: Int) -> Register {
-  claim every plot: Cell {
-    result.tenancies[plot] is none or (old book).tenancies[plot] is not none
-  }
+  claim are_reviewed(market, old book, result, year)
 
   var rng = random.stream(seed, year)
   newcomers = choose_newcomers(book, market, edit rng)
@@ -142,8 +153,12 @@ fn choose_newcomers(book: Register, market: Market, edit rng: Rng) -> List<Profi
 }
 
 fn retire_some(edit book: Register, year: Int, edit rng: Rng) {
+  // Only a tenant whose lease has run out retires.
   claim every plot: Cell {
-    book.tenancies[plot] is none or (old book).tenancies[plot] is not none
+    book.tenancies[plot] == (old book).tenancies[plot]
+      or (book.tenancies[plot] is none
+        and (old book).tenancies[plot] is some(held)
+        and year >= held.lease_end())
   }
 
   for plot in 0..cell_count {
@@ -160,15 +175,21 @@ fn retire_some(edit book: Register, year: Int, edit rng: Rng) {
 // Each tenant pays what the plot is worth to it this year. It gives the plot up if that's less than
 // a field would earn, or if the lease has run out.
 fn review_rents(edit book: Register, market: Market, year: Int) {
-  claim every plot: Cell {
-    book.tenancies[plot] is none or (old book).tenancies[plot] is not none
-  }
+  claim are_reviewed(market, old book, book, year)
 
   for plot in 0..cell_count {
+    invariant every cell: Cell {
+      if cell < plot {
+        is_reviewed(market, old book, book, cell, year)
+      } else {
+        book.tenancies[cell] == (old book).tenancies[cell]
+      }
+    }
+
     held = book.tenancies[plot] else continue
-    terms = market.reappraise(held.tenant().profile, plot)
-    if terms is some(known) and appraisal.total(known) >= farm_rent and year < held.lease_end() {
-      book.set_rent(plot, appraisal.total(known))
+    worth = market.worth(held.tenant().profile, plot)
+    if worth is some(rent) and rent >= farm_rent and year < held.lease_end() {
+      book.set_rent(plot, rent)
     } else {
       book.vacate(plot)
     }

@@ -79,6 +79,24 @@ test "a new bridge shortens commutes at once, and raises rents the next year" {
   for home in homes { expect rent(place, home) > rent(control, home) }
 }
 
+test "taking up a short cut lowers rents the next year, by what the longer walk costs" {
+  var place = grown(["", "L########", "~~~~~~~~=", "#########", "#", "#", "#", "#"], 7)
+  homes = [at(1, 6), at(1, 7), at(0, 8)].filter(plot => place.register.has(plot, :home))
+  place.lay(at(0, 2), :bridge)
+  place.run_year()
+  before = copy place
+  place.lay(at(0, 2), :removal)
+  farther = homes.map(home => commute(place, home) - commute(before, home))
+  place.run_year()
+  expect not homes.is_empty()
+  for i, home in homes {
+    some(:household(standing, _)) =
+      place.register.tenant(home)?.profile.kind else panic("it's empty")
+    expect farther[i] > 0 and place.register.tenant(home) == before.register.tenant(home)
+    expect rent(place, home) == rent(before, home) - standing.per_minute * farther[i]
+  }
+}
+
 fn commute(place: Town, home: Cell) -> Int {
   place.survey.commutes[home]?.minutes else panic("no job")
 }

@@ -1,5 +1,30 @@
-// The rules for who holds each plot after the auctions, in terms of the register alone.
+// The rules for what a year does to the rents, and for who holds each plot after the auctions.
 part of town
+
+spec fn are_reviewed(market: Market, before: Register, after: Register, year: Int) -> Bool {
+  every plot: Cell { is_reviewed(market, before, after, plot, year) }
+}
+
+// A tenant whose lease still runs stays on at exactly what the plot is worth to it. If that's less
+// than a field earns, it gives the plot up and may bid for another. Any other plot is vacant.
+spec fn is_reviewed(
+  market: Market,
+  before: Register,
+  after: Register,
+  plot: Cell,
+  year: Int,
+) -> Bool {
+  held = before.tenancies[plot] else return after.tenancies[plot] is none
+  if year >= held.lease_end() { return after.tenancies[plot] is none }
+  if market.worth(held.tenant().profile, plot) is some(rent) and rent >= farm_rent {
+    after.tenancies[plot] is some(kept)
+      and kept.sale == held.sale
+      and kept.since == held.since
+      and kept.rent == rent
+  } else {
+    after.tenancies[plot] is none and after.is_moving(held.tenant(), plot)
+  }
+}
 
 // `before` is the register as the bidding opens, and `after` is the one that the auctions leave.
 spec fn is_auctioned(market: Market, before: Register, after: Register, year: Int) -> Bool {
