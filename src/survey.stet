@@ -1,5 +1,7 @@
 // What follows from the ways and the tenants: who works where, how they get there, and what's near
 // each plot. It's worked out afresh after every change.
+part survey_proof
+
 import ./grid { Cell, cell_count }
 import ./land { Land }
 import ./register { Register }
@@ -43,12 +45,29 @@ pub data Survey {
 }
 
 pub fn Survey.new(map: Land, book: Register) -> Survey {
+  claim result.walks == Routes(map, :foot, map.landing)
+  claim result.hauls == Routes(map, :cart, map.landing)
+
+  // People walk to work, by the quickest route from their own workplace's door.
+  claim every place in result.workplaces { place.routes == Routes(map, :foot, place.plot) }
+  claim every home: Cell {
+    if result.commutes[home] is some(daily) { is_commute(result.workplaces, book, home, daily) }
+  }
+
+  // What's nearby is what can be walked to in time.
+  claim every cell: Cell {
+    is_surveyed(map, book, cell, result.surroundings[cell], cell_count)
+  }
+
   walks = Routes(map, :foot, map.landing)
   var workplaces: List<Workplace> = [
     Workplace { plot: map.landing, routes: walks, openings: landing_jobs },
   ]
   var surroundings = [Surroundings {}; cell_count]
   for plot, tenancy in book.tenancies {
+    invariant every place in workplaces { place.routes == Routes(map, :foot, place.plot) }
+    invariant every cell: Cell { is_surveyed(map, book, cell, surroundings[cell], plot) }
+
     held = tenancy else continue
     use = held.tenant().use()
     routes = Routes(map, :foot, plot)
@@ -89,11 +108,20 @@ pub fn Surroundings.going_rent(self) -> Int {
 // Matches households with jobs, the shortest commute first. Of two that are as near, the household
 // that came to town earlier gets the job.
 fn fill_jobs(edit workplaces: [Workplace], book: Register) -> [Commute?; cell_count] {
+  claim have_same_routes(workplaces, old workplaces)
+  claim every home: Cell {
+    if result[home] is some(daily) { is_commute(old workplaces, book, home, daily) }
+  }
+
   var pairs = List<(Size, Size, Cell, Size)>()
   for home in 0..cell_count {
+    invariant every pair in pairs { is_pair(workplaces, book, pair) }
+
     tenant = book.tenant(home) else continue
     if tenant.use() is not :home { continue }
     for at, workplace in workplaces {
+      invariant every pair in pairs { is_pair(workplaces, book, pair) }
+
       if workplace.routes.minutes(home) is some(minutes) {
         pairs.push((minutes, tenant.id, home, at))
       }
@@ -103,6 +131,11 @@ fn fill_jobs(edit workplaces: [Workplace], book: Register) -> [Commute?; cell_co
   pairs.sort()
   var commutes: [Commute?; cell_count] = [none; cell_count]
   for (minutes, _, home, at) in pairs {
+    invariant have_same_routes(workplaces, old workplaces)
+    invariant every cell: Cell {
+      if commutes[cell] is some(daily) { is_commute(old workplaces, book, cell, daily) }
+    }
+
     edit workplace = workplaces[at]
     if commutes[home] is not none or workplace.openings == 0 { continue }
     workplace.openings -= 1

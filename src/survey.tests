@@ -44,3 +44,11 @@ test "shops share the spending of those who pass them" {
   found = survey_of(["L######", "..S.HH."])
   expect found.custom[at(2, 1)].pence == 1400 and found.custom[at(3, 1)].pence == 700
 }
+
+test "people walk a footpath to a job, a shop or a neighbor, and carts don't take it" {
+  found = survey_of(["L########----", ".........WH.S"])
+  expect found.commutes[at(10, 1)]
+    == Commute { workplace: at(9, 1), minutes: 5, path: [at(10, 1), 10, 9, at(9, 1)] }
+  expect found.surroundings[at(11, 1)].has_shop and found.surroundings[at(8, 1)].workshops == 1
+  expect found.walks.minutes(at(9, 1)) == 11 and found.hauls.minutes(at(9, 1)) is none
+}
