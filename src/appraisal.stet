@@ -57,6 +57,16 @@ pub fn Market.appraise(self, prospect: Prospect, plot: Cell) -> List<Term>? {
   // Everyone comes by way of the landing.
   claim if @survey.walks.minutes(plot) is none { result is none }
 
+  // A household needs a route to work too, and a workshop a cart road. Each pays by the minute.
+  claim if @survey.walks.minutes(plot) is not none {
+    match prospect.profile.kind {
+      :household(standing, _) =>
+        charges(result, :commute, prospect.work?.minutes(plot), standing.per_minute)
+      :shop(_) => result is not none
+      :workshop(_) => charges(result, :haul, @survey.hauls.minutes(plot), haul_per_minute)
+    }
+  }
+
   if @survey.walks.minutes(plot) is none { return none }
   luck = prospect.profile.luck
   var terms = match prospect.profile.kind {
@@ -68,6 +78,15 @@ pub fn Market.appraise(self, prospect: Prospect, plot: Cell) -> List<Term>? {
   if prospect.plot != plot { terms.push(term(:moving, -moving_cost)) }
   terms.retain(each => each.pounds != 0)
   terms
+}
+
+// There are terms just when there's a route, and one of them is the cost of its time.
+spec fn charges(appraisal: List<Term>?, factor: Factor, route: Size?, per_minute: Int) -> Bool {
+  minutes = route else return appraisal is none
+  terms = appraisal else return false
+  minutes == 0 or any each in terms {
+    each.factor == factor and each.pounds == -per_minute * minutes
+  }
 }
 
 // Appraises a plot for the tenant who has it.
