@@ -63,3 +63,12 @@ pub fn register_of(lines: [Str]) -> Register {
 }
 
 pub fn survey_of(lines: [Str]) -> Survey { Survey(land_of(lines), register_of(lines)) }
+
+pub type Corner = top_left | top_right | bottom_left | bottom_right
+
+// Moves a sketch to a corner of the map. Its lines have to be of one length.
+pub fn moved(lines: [Text], corner: Corner) -> List<Text> {
+  left = if corner is :top_right | :bottom_right { grid.columns - lines[0].size } else { 0 }
+  top = if corner is :bottom_left | :bottom_right { grid.rows - lines.size } else { 0 }
+  List.filled(top, copy "") + lines.map(line => ".".repeat(left) + line)
+}

@@ -1,4 +1,6 @@
-import ./sketch { at, survey_of }
+import random
+import ./model
+import ./sketch { Corner, at, land_of, moved, register_of, survey_of }
 
 test "a household takes the job that's nearest by road, and not the one just over the river" {
   found = survey_of(["L###H~W", "...#.~#", "...##=#"])
@@ -52,3 +54,109 @@ test "people walk a footpath to a job, a shop or a neighbor, and carts don't tak
   expect found.surroundings[at(11, 1)].has_shop and found.surroundings[at(8, 1)].workshops == 1
   expect found.walks.minutes(at(9, 1)) == 11 and found.hauls.minutes(at(9, 1)) is none
 }
+
+// Returns a jumble of ways and tenants, eight cells square, with the landing on a street across it.
+fn jumble(seed: Int, corner: Corner) -> (Land, Register) {
+  var rng = random.new(seed), lines = List<Text>()
+  for row in 0..8 {
+    marks = if row == 3 { "###--" } else { "######---=~.HHHHHHHSW" }
+    var line = ""
+    for column in 0..8 {
+      line.push(if (column, row) == (2, 3) { 'L' } else { marks[rng.below(marks.size)] })
+    }
+
+    lines.push(line)
+  }
+
+  drawn = moved(lines, corner)
+  (land_of(drawn.map(line => line[..])), register_of(drawn.map(line => line[..])))
+}
+
+fn plots_of(book: Register, uses_of: [Use]) -> List<Cell> {
+  List
+    .filled_by(cell_count, plot => Cell(plot))
+    .filter(plot => uses_of.any(use => book.has(plot, use)))
+}
+
+test "times and surroundings agree with a plain model" (seed: Int, corner: Corner) {
+  (map, book) = jumble(seed, corner)
+  var expected = [Surroundings {}; cell_count]
+  for plot in plots_of(book, Use.all) {
+    for cell, minutes in model.walks(map, plot) {
+      if cell == plot { continue }
+      if minutes <= 6 and book.has(plot, :shop) { expected[cell].has_shop = true }
+      if minutes > 4 { continue }
+      expected[cell].tenants += 1
+      if book.has(plot, :workshop) {
+        expected[cell].workshops += 1
+      } else {
+        expected[cell].rents += 20
+      }
+    }
+  }
+
+  found = Survey(map, book)
+  (walks, hauls) = (model.walks(map, map.landing), model.hauls(map, map.landing))
+  for cell in 0..cell_count {
+    expect found.walks.minutes(cell) == walks.get(cell)
+      and found.hauls.minutes(cell) == hauls.get(cell)
+    expect found.surroundings[cell] == expected[cell]
+  }
+}
+
+test "jobs agree with a plain model, which fills the shortest commute first" (
+  seed: Int,
+  corner: Corner,
+) {
+  (map, book) = jumble(seed, corner)
+  places = [map.landing] + plots_of(book, [:shop, :workshop])
+  walks = places.map(place => model.walks(map, place))
+  var jobs = places.map(place => if place == map.landing {
+    8
+  } else if book.has(place, :shop) {
+    1
+  } else {
+    10
+  })
+
+  // The homes are in the order that their households came, so `min` settles a tie for the earliest.
+  var expected = Map<Cell, (Cell, Int)>()
+  homes = plots_of(book, [:home])
+  loop {
+    var choices = List<(Int, Cell, Size)>()
+    for home in homes.filter(home => not expected.has(home)) {
+      for i, times in walks {
+        if jobs[i] > 0 and times.get(home) is some(minutes) { choices.push((minutes, home, i)) }
+      }
+    }
+
+    (minutes, home, i) = choices.min() else break
+    expected[home] = (places[i], minutes)
+    jobs[i] -= 1
+  }
+
+  found = Survey(map, book)
+  expect found.open_jobs() == jobs.sum()
+  for home, commute in found.commutes {
+    expect commute.map(daily => (daily.workplace, Int(daily.minutes))) == expected.get(home)
+    daily = commute else continue
+    expect daily.path.first() == home and daily.path.last() == daily.workplace
+    expect model.time_along(map, daily.path) == daily.minutes
+  }
+}
+
+test "traffic and customers are counted from the commutes" (seed: Int, corner: Corner) {
+  (map, book) = jumble(seed, corner)
+  found = Survey(map, book)
+  ways =
+    found.commutes.filter_map(daily => daily?.path.filter(cell => model.is_way(map.grounds[cell])))
+  shops = plots_of(book, [:shop])
+  for cell, ground in map.grounds {
+    expect found.traffic[cell] == ways.count(way => way.has(cell))
+    passers = ways.filter(way => ground is :field and passes(way, cell))
+    pence = passers.sum(way => 700 / (1 + shops.count(shop => shop != cell and passes(way, shop))))
+    expect found.custom[cell] == Custom { passers: passers.size, pence }
+  }
+}
+
+fn passes(way: [Cell], plot: Cell) -> Bool { model.beside(plot).any(next => way.has(next)) }
