@@ -1,0 +1,124 @@
+import ./land { Work }
+import ./model
+import ./sketch { at, land_of }
+
+// The footpath is a short cut to the lower street, and the bridge takes carts the long way round.
+const loop_with_short_cut: [Str] = ["......", "L#####", "-~~~~=", "######", "-....."]
+
+fn grown(seed: Int, years: Int) -> Town {
+  var place = Town(seed, land_of(loop_with_short_cut))
+  for _ in 0..years { place.run_year() }
+  place
+}
+
+// Returns the lines that should give a time, or say that there's no route.
+fn expected_times(place: Town, cell: Cell, walks: Map<Cell, Int>) -> List<Text> {
+  map = place.land
+  if map.grounds[cell] is :river | :landing { return [] }
+  if place.register.has(cell, :home) {
+    work = place.survey.commutes[cell]?.workplace else return ["No job within reach"]
+    employer = if work == map.landing { "the landing" } else { name_on(place, work) }
+    return ["{model.walks(map, cell)[work]} min to {employer}"]
+  }
+
+  if place.register.has(cell, :workshop) {
+    minutes = model.hauls(map, cell).get(map.landing) else return ["No cart road to the landing"]
+    return ["{minutes} min by cart to the landing"]
+  }
+
+  minutes = walks.get(cell) else return ["No route from the landing"]
+  ["{minutes} min on foot from the landing"]
+}
+
+fn name_on(place: Town, plot: Cell) -> Text {
+  place.register.tenant(plot)?.name() else panic("it's vacant")
+}
+
+fn shown_times(place: Town, cell: Cell) -> List<Text> {
+  summary(place, cell)
+    .map(line => line.text)
+    .filter(text => text.contains(" min ") or text.starts_with("No "))
+}
+
+data Stroke { column: u8, row: u8, work: Work }
+
+test "every time in a report is that of the right journey, whatever was just laid" (
+  seed: u8,
+  strokes: [Stroke; 3],
+) {
+  var place = grown(seed, 6)
+  for stroke in strokes {
+    place.lay(at(stroke.column % 7, stroke.row % 6), stroke.work) catch _ {}
+    walks = model.walks(place.land, place.land.landing)
+    for row in 0..7 {
+      for column in 0..8 {
+        cell = at(column, row)
+        expect shown_times(place, cell) == expected_times(place, cell, walks)
+      }
+    }
+  }
+}
+
+fn texts(lines: [Run]) -> List<Text> { lines.map(line => line.text) }
+
+test "a household's report gives its commute, which isn't its walk from the landing" {
+  (place, home) = (grown(1, 6), at(3, 4))
+  expect place.survey.walks.minutes(home) == 7
+  expect texts(summary(place, home))[..8] == [
+    "Chen household",
+    "House, built 1802",
+    "Rent £30, leased until 1817",
+    "Merchants, 6 people",
+    "3 min to Drake's smithy",
+    "",
+    "Auction of 1802, 8 bids",
+    "won   £32  Chen household",
+  ]
+  expect texts(worth(place, home))
+    == ["Worth £30 to them now", " +44  Can afford", "  -3  Walk to work", " -11  Workshops nearby"]
+}
+
+test "a workshop's report gives its time by cart, which can't take the short cut" {
+  (place, workshop) = (grown(1, 6), at(4, 4))
+  expect place.survey.walks.minutes(workshop) == 8
+  expect texts(summary(place, workshop))[3..5]
+    == ["7 of 10 jobs filled", "9 min by cart to the landing"]
+  expect texts(worth(place, workshop)) == [
+    "Worth £27 to them now",
+    " +79  Goods shipped",
+    " -27  Carting to landing",
+    " -10  Dear ground",
+    " -15  Hands are scarce",
+  ]
+}
+
+test "a report says so when a tenant's route is gone" {
+  var place = grown(1, 6)
+  place.lay(at(5, 2), :removal)
+  expect shown_times(place, at(4, 4)) == ["No cart road to the landing"]
+  expect texts(worth(place, at(4, 4))) == ["Of no use to them now"]
+
+  place.lay(at(3, 3), :removal)
+  expect shown_times(place, at(3, 4)) == ["No job within reach"]
+}
+
+test "a shop's report gives its passers and its walk, and a way's gives its traffic" {
+  place = grown(1, 40)
+  walks = model.walks(place.land, place.land.landing)
+  paths = place.survey.commutes.filter_map(daily => daily?.path)
+  expect place.register.count(:shop) > 0
+  for cell, ground in place.land.grounds {
+    lines = texts(summary(place, cell))
+    expect shown_times(place, cell) == expected_times(place, cell, walks)
+    if ground is :road | :bridge | :footpath {
+      expect lines.has("Used by {commuters(paths.count(path => path.has(cell)))}")
+    } else if place.register.has(cell, :shop) {
+      doors = model.beside(cell).filter(next => model.is_way(place.land.grounds[next]))
+      expect lines.has(
+        "Passed by {commuters(paths.count(path => doors.any(door => path.has(door))))}"
+      )
+    }
+  }
+}
+
+fn commuters(count: Int) -> Text { count.with_noun("commuter", "commuters") }
