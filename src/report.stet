@@ -12,6 +12,13 @@ fn heading(text: Str) -> Run { Run { text, style: Style { bold: true } } }
 
 // Returns the facts, and for a plot that has a tenant, its auction.
 pub fn summary(place: Town, cell: Cell) -> List<Run> {
+  // It ends with a line for each bid that lost the plot, in order.
+  claim if place.register.tenancies[cell] is some(held) {
+    result.size > held.sale.losers.size and every i, bid in held.sale.losers {
+      result[result.size - held.sale.losers.size + i].text == bid_line("lost", bid)
+    }
+  }
+
   held = place.register.tenancies[cell] else return facts(place, cell)
   facts(place, cell) + [plain("")] + auction_lines(held.sale.value, held.since)
 }

@@ -1,5 +1,6 @@
 // A Session runs the view with no terminal.
 import extra/tui { Frame }
+import ./grid { Cell }
 import ./land { Ground }
 import ./report
 
@@ -143,6 +144,45 @@ test "every losing bid can be reached by scrolling, however small the screen" {
   for bid in held.sale.losers {
     expect seen.contains("lost  £{bid.amount}  {bid.bidder.name()}")
   }
+}
+
+// Lifts the pen, and moves the cursor there with the keys.
+fn Game.go_to(edit self, cell: Cell) -> ignorable Text {
+  east = grid.column_of(cell) - grid.column_of(@state.cursor)
+  south = grid.row_of(cell) - grid.row_of(@state.cursor)
+  @press(escape)
+  @press((if east > 0 { "l" } else { "h" }).repeat(east.abs()))
+  @press((if south > 0 { "j" } else { "k" }).repeat(south.abs()))
+}
+
+// Returns each losing bid that's on the screen, without the padding or what's drawn beside it.
+fn losing_bids(screen: Str) -> List<Text> {
+  screen.lines().filter_map(line => {
+    (amount, name) = (try line.cut_text("lost ").1).trim().cut_text("  ")
+    "{amount} {(try name).cut_text("  ").0}"
+  })
+}
+
+test "an auction of over forty bids shows each loser once, from the highest to the lowest" {
+  var game = Game((80, 24))
+  game.press("rHHHrLLLbLLLLrddd")
+  tenancies = copy game.state.town.register.tenancies
+  plot = tenancies.find_max_by(held => held?.sale.losers.size else 0) else panic("no plots")
+  held = tenancies[plot] else panic("it's vacant")
+  losers = held.sale.losers.map(bid => "£{bid.amount} {bid.bidder.name()}")
+  expect losers.size > 40 and held.sale.losers.map(bid => -bid.amount).is_sorted()
+
+  beside_map = losing_bids(game.go_to(plot))
+  expect beside_map == losers[..beside_map.size]
+  expect game.press("").contains("and {losers.size - beside_map.size} more: press i")
+
+  // Each press of the arrow brings in one more line.
+  var seen = losing_bids(game.press("i"))
+  for _ in seen.size..losers.size {
+    seen.push(losing_bids(game.press("\x1b[B")).last() else panic("no bid is shown"))
+  }
+
+  expect seen == losers
 }
 
 test "the years wait while a plot is inspected" {
