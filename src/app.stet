@@ -28,6 +28,15 @@ pub type App {
   pub dialog: Dialog? = none,
   bank_pen: Work = :road,  // what the pen goes back to at the end of a bridge
 }
+  // Only a pen that's down changes the ways.
+  claim every method except [toggle_pen] {
+    if (old @pen) is none { @town.land == (old @town).land }
+  }
+
+  // Only Enter and the passing of years turn anyone out.
+  claim every method except [clear_plot, lay_here, run_years] {
+    identical(@town.register, (old @town).register)
+  }
 
 pub fn App.new(seed: Int) -> App {
   start = Town(seed, Land(seed))
@@ -90,6 +99,8 @@ pub fn App.toggle_running(edit self) {
 }
 
 pub fn App.run_years(edit self, count: Size) {
+  claim @town.land == (old @town).land
+
   @pen = none
   for _ in 0..count { @town.run_year() }
 }

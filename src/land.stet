@@ -65,8 +65,19 @@ pub fn Land.lay(edit self, cell: Cell, work: Work) {
   claim every other: Cell { other == cell or @grounds[other] == (old @grounds)[other] }
   claim @grounds[cell].is_wet == (old @grounds)[cell].is_wet and @landing == old @landing
   claim if fails { self == old self }
+  claim if succeeds { is_outcome(work, @grounds[cell]) }
 
   @grounds[cell] = after_work(@grounds[cell], work)
+}
+
+// The player gets what she asked for, and can make nothing but a way.
+pub spec fn is_outcome(work: Work, ground: Ground) -> Bool {
+  match work {
+    :road => ground is :road
+    :bridge => ground is :bridge
+    :footpath => ground is :footpath
+    :removal => ground is :field | :river
+  }
 }
 
 // Returns whether a cell has that kind of ground on one of its four sides.

@@ -68,6 +68,7 @@ pub fn Town.reappraise(self, plot: Cell) -> List<Term>? {
 // A tenant who's in the way bids for the vacant plots at once, and leaves town if none will do.
 pub fn Town.lay(edit self, cell: Cell, work: Work) {
   claim if fails { identical(self, old self) }
+  claim if succeeds { land.is_outcome(work, @land.grounds[cell]) }
   claim every other: Cell {
     other == cell or @land.grounds[other] == (old @land).grounds[other]
   }
