@@ -45,6 +45,12 @@ pub data Market { map: read Land, survey: read Survey, trade: Int, open_jobs: In
 pub data Prospect { profile: Profile, work: read Routes?, plot: Cell? }
 
 pub fn Market.prospect(self, profile: Profile, workplace: Cell?, plot: Cell?) -> Prospect {
+  // A commute is measured from the household's own workplace.
+  claim (result.work is not none) == @survey.workplaces.any(place => workplace == place.plot)
+  claim if result.work is some(routes) {
+    any place in @survey.workplaces { workplace == place.plot and routes == place.routes }
+  }
+
   if workplace is some(cell) and @survey.workplace(cell) is some(place) {
     return Prospect { profile, work: place.routes, plot }
   }
@@ -94,8 +100,14 @@ pub fn Market.reappraise(self, profile: Profile, plot: Cell) -> List<Term>? {
   @appraise(@prospect(profile, @survey.commutes[plot]?.workplace, plot), plot)
 }
 
-// Returns the total of `reappraise`.
+// Returns what a plot is worth to the tenant who has it.
 pub fn Market.worth(self, profile: Profile, plot: Cell) -> Int? {
+  claim if @reappraise(profile, plot) is some(terms) {
+    result is some(pounds) and pounds == terms.sum(each => each.pounds)
+  } else {
+    result is none
+  }
+
   total(try @reappraise(profile, plot))
 }
 

@@ -1,5 +1,6 @@
-import ./sketch { at, land_of, profile_of, survey_of }
-import ./tenants { Use }
+import ./bidding
+import ./sketch { at, land_of, profile_of, register_of, survey_of }
+import ./tenants { Kind, Use }
 
 // A household here works at the landing.
 fn terms_for(use: Use, lines: [Str], plot: Cell, has_plot: Bool = false) -> List<Term>? {
@@ -60,4 +61,38 @@ test "a workshop holds back on a prime plot, and not on a cheap one" {
     == [term(:goods, 76), term(:haul, -6), term(:thrift, -15), term(:moving, -4)]
   expect terms_for(:workshop, ["L###############"], at(15, 1))
     == [term(:goods, 76), term(:haul, -48), term(:moving, -4)]
+}
+
+test "a merchant cares three times as much as a laborer for the river and a quiet lane" {
+  lines = ["L-~", "..~", "..~"]
+  expect terms_of(:household(:laborer, 3), lines, at(1, 1))
+    == [term(:means, 50), term(:commute, -6), term(:river, 2), term(:quiet, 2)]
+  expect terms_of(:household(:merchant, 3), lines, at(1, 1))
+    == [term(:means, 46), term(:commute, -3), term(:river, 6), term(:quiet, 6)]
+}
+
+test "a lane isn't quiet where a road passes too" {
+  expect terms_of(:household(:laborer, 3), ["L-", "#."], at(1, 1))
+    == [term(:means, 50), term(:commute, -4)]
+}
+
+test "each workshop nearby lowers what a home is worth, and only one shop raises it" {
+  expect terms_of(:household(:artisan, 3), ["SSS#", "L###", "W.W#"], at(1, 2))
+    == [term(:means, 54), term(:commute, -4), term(:shops, 4), term(:din, -18)]
+}
+
+test "a shop's luck eases its costs" {
+  expect terms_of(:shop(:inn), ["L##", "..H"], at(1, 1)) == [term(:custom, 7), term(:overhead, -8)]
+}
+
+test "a workshop pays less for each open job, and for every eight rivals" {
+  expect terms_of(:workshop(:smithy), ["WWWWWWWW......", "L#############"], at(13, 2))
+    == [term(:goods, 78), term(:haul, -42), term(:labor, -88), term(:rivals, -1)]
+}
+
+// Appraises a plot for a lucky tenant who's already on it. A household works at the landing.
+fn terms_of(kind: Kind, lines: [Str], plot: Cell) -> List<Term>? {
+  (map, found) = (land_of(lines), survey_of(lines))
+  market = bidding.market_of(map, register_of(lines), found, 0)
+  market.appraise(market.prospect(Profile { kind, surname: 0, luck: 2 }, map.landing, plot), plot)
 }

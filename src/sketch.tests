@@ -51,15 +51,16 @@ pub fn register_of(lines: [Str]) -> Register {
         else => continue
       }
 
-      bid = Bid { bidder: book.invite(profile_of(use)), amount: 20 }
-      book.settle(
-        auction.sell(Lot { plot: at(column, row), bids: [bid] }) else panic("unsold"),
-        1800,
-      )
+      move_in(edit book, use, at(column, row))
     }
   }
 
   book
+}
+
+pub fn move_in(edit book: Register, use: Use, plot: Cell) {
+  bid = Bid { bidder: book.invite(profile_of(use)), amount: 20 }
+  book.settle(auction.sell(Lot { plot, bids: [bid] }) else panic("unsold"), 1800)
 }
 
 pub fn survey_of(lines: [Str]) -> Survey { Survey(land_of(lines), register_of(lines)) }

@@ -1,6 +1,6 @@
 import random
 import ./model
-import ./sketch { Corner, at, land_of, moved, register_of, survey_of }
+import ./sketch { Corner, at, land_of, move_in, moved, register_of, survey_of }
 
 test "a household takes the job that's nearest by road, and not the one just over the river" {
   found = survey_of(["L###H~W", "...#.~#", "...##=#"])
@@ -13,6 +13,23 @@ test "a job goes to the nearer household, and the other goes farther" {
   found = survey_of(["L########", ".....H.HS"])
   expect found.commutes[at(7, 1)]?.workplace == at(8, 1)
   expect found.commutes[at(5, 1)]?.workplace == at(0, 0)
+}
+
+test "of two households as near to a job, the one that came to town earlier gets it" {
+  // The shop's is the only job on this side of the gap.
+  lines = ["L.###", "...S"]
+  (early, late) = each((at(2, 1), at(4, 1)), (at(4, 1), at(2, 1)))
+  var book = register_of(lines)
+  for plot in [early, late] { move_in(edit book, :home, plot) }
+  found = Survey(land_of(lines), book)
+  expect found.commutes[early]?.workplace == at(3, 1) and found.commutes[late] is none
+}
+
+test "the going rent is of what the neighbors pay now, and a workshop counts as paying nothing" {
+  lines = ["L###", ".H.W", "..S"]
+  var book = register_of(lines)
+  book.set_rent(at(1, 1), 50)
+  expect Survey(land_of(lines), book).surroundings[at(2, 1)].going_rent() == 25
 }
 
 test "a household has no job if it's cut off, or if they're all taken" {
