@@ -43,3 +43,18 @@ test "a bid of what a field earns is taken, and one of a pound less isn't" {
   for luck in [1, 2] { _ = book.invite(Profile { ..profile_of(:home), luck }) }
   expect bids_in(lines, book).has((at(18, 1), [8]))
 }
+
+test "a job is on offer if it can be walked to from the landing" {
+  openings = list_openings(survey_of(["L--.##", "..S..W"]))
+  expect openings == List.filled(8, at(0, 0)) + [at(2, 1)]
+}
+
+test "each open job brings one household's bids, measured from its own workplace" {
+  // That leaves one job at the landing, and one at the shop.
+  lines = ["HHH.........", "L##########S", "HHHH........"]
+  var book = register_of(lines)
+  for _ in 0..3 { _ = book.invite(profile_of(:home)) }
+  (map, found) = (land_of(lines), survey_of(lines))
+  bidders = list_bidders(market_of(map, book, found, 0), book)
+  expect bidders.map(bidder => bidder.prospect.work?.minutes(at(4, 0))) == [some(8), some(5), none]
+}

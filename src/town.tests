@@ -1,4 +1,5 @@
-import ./sketch { at, land_of }
+import ./sketch { Corner, at, land_of, moved }
+import ./tenants { Tenant }
 
 const street: [Str] = ["", "L###########"]
 
@@ -154,4 +155,110 @@ test "on a long street, workshops gather nearer the landing than homes, and shop
   expect average(workshops.map(grid.column_of)) < average(homes.map(grid.column_of))
   expect average(shops.map(plot => place.survey.custom[plot].passers))
     > average(homes.map(plot => place.survey.custom[plot].passers))
+}
+
+// Six long streets, with a road across them. Some are footpaths.
+fn big_land() -> Land {
+  var lines = List<Text>()
+  for row in 0..18 {
+    (way, middle) = if row == 7 { ("#", "L") } else if row == 16 { ("-", "#") } else { ("#", "#") }
+    side = (if row % 3 == 1 { way } else { "." }).repeat(14)
+    lines.push("{side}{middle}{side}")
+  }
+
+  land_of(lines.map(line => line[..]))
+}
+
+// Returns who will bid next year, in the order that they'll bid in.
+fn next_seekers(place: Town) -> Map<Size, register.Seeker> {
+  next_trade = trade.level(place.seed, place.year + 1 - first_year)
+  market = bidding.market_of(place.land, place.register, place.survey.value, next_trade)
+  open_bidding(place.register, market, place.seed, place.year + 1).seekers
+}
+
+// Returns the most households and the most shops that came in any one year.
+fn check_newcomers(edit place: Town) -> (Int, Int) {
+  var most_homes = 0, most_shops = 0
+  for _ in 0..40 {
+    seekers = next_seekers(place)
+    expect seekers.values().map(seeker => seeker.former_plot is none).is_sorted()
+
+    newcomers = seekers
+      .filter((_, seeker) => seeker.former_plot is none)
+      .map((id, seeker) => Tenant { id, profile: seeker.profile }.use())
+    (homes, shops) = (newcomers.count(use => use is :home), newcomers.count(use => use is :shop))
+    room =
+      [1, 2].count(more => 8 * (place.register.count(:shop) + more) <= place.register.count(:home))
+    expect homes == place.survey.open_jobs() and shops == room
+    expect newcomers.count(use => use is :workshop) == 1
+
+    (most_homes, most_shops) = (max(most_homes, homes), max(most_shops, shops))
+    place.run_year()
+  }
+
+  (most_homes, most_shops)
+}
+
+test "the right newcomers come to a large town, and bid after those who are already there" {
+  var place = Town(each(1, 2), big_land())
+  (_, most_shops) = check_newcomers(edit place)
+  expect most_shops == 2 and place.register.count(:workshop) > 12
+}
+
+test "a household comes for every open job, even to a town that has no room" {
+  var place = Town(1, land_of(["", ".#####L#####"]))
+  (most_homes, _) = check_newcomers(edit place)
+  expect most_homes > 40
+}
+
+test "leases run for 10 to 16 years, and at the end about one tenant in seven leaves" {
+  var place = Town(1, big_land()), ended = 0, retired = 0, terms = Set<Int>()
+  for _ in 0..60 {
+    seekers = next_seekers(place)
+    for tenancy in place.register.tenancies {
+      held = tenancy else continue
+      if held.lease_end() != place.year + 1 { continue }
+      _ = terms.add(held.lease_end() - held.since)
+      ended += 1
+      if not seekers.has(held.tenant().id) { retired += 1 }
+    }
+
+    place.run_year()
+  }
+
+  expect terms.keys().sorted() == [10, 11, 12, 13, 14, 15, 16]
+  expect ended > 300 and 5 * retired < ended < 10 * retired
+}
+
+test "another seed brings other newcomers" {
+  (one, other) = (Town(1, land_of(street)), Town(2, land_of(street)))
+  expect next_seekers(one) != next_seekers(other)
+}
+
+// The ways have a field all round them, so the edge of the map takes no plot away.
+test "the same ways grow the same town in any corner of the map" {
+  lines: List<Text> = [".........", ".L######.", ".-.....#.", ".-.....#.", ".#######.", "........."]
+  drawn = moved(lines, each(Corner.top_right, :bottom_left, :bottom_right))
+  var here = Town(1, land_of(lines.map(line => line[..])))
+  var there = Town(1, land_of(drawn.map(line => line[..])))
+  shift = there.land.landing - here.land.landing
+  for age in 0..40 {
+    if age == 20 {
+      expect here.register.tenant(at(3, 2)) is not none
+      here.lay(at(3, 2), :road)
+      there.lay(at(3, 2) + shift, :road)
+    }
+
+    here.run_year()
+    there.run_year()
+    for plot in 0..cell_count - shift {
+      expect there.buildings[plot + shift] == here.buildings[plot]
+      expect particulars(there, plot + shift) == particulars(here, plot)
+    }
+  }
+}
+
+fn particulars(place: Town, plot: Cell) -> (Int, Int, Bid, List<Bid>)? {
+  held = try place.register.tenancies[plot]
+  (held.since, held.rent, held.sale.winner, held.sale.losers)
 }
