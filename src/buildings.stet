@@ -53,6 +53,13 @@ pub fn update(before: Building?, tenancy: Tenancy?, year: Int) -> Building? {
   Building { ..standing, use, former_use, empty_since: none }
 }
 
+// A tenant has a building of its own use, and one with no tenant stands empty.
+pub spec fn suits(building: Building?, tenancy: Tenancy?) -> Bool {
+  standing = building else return tenancy is none
+  held = tenancy else return standing.empty_since is not none
+  standing.use == held.tenant().use() and standing.empty_since is none
+}
+
 fn decay(building: Building, year: Int) -> Building? {
   emptied = building.empty_since else year
   if year - emptied >= years_to_ruin { none } else { Building { ..building, empty_since: emptied } }

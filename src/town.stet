@@ -34,6 +34,9 @@ pub type Town {
   claim is_on_fields(@land, @register)
   claim every plot: Cell { @buildings[plot] is none or @land.grounds[plot] == :field }
 
+  // What the map draws on a plot is what the register says is there.
+  claim every plot: Cell { buildings.suits(@buildings[plot], @register.tenancies[plot]) }
+
   // Nobody holds a plot for less than it would earn as a field.
   claim every plot: Cell {
     if @register.tenancies[plot] is some(held) { held.rent >= farm_rent }
@@ -245,6 +248,8 @@ fn update_buildings(edit standing: [Building?; cell_count], book: Register, year
   claim every plot: Cell {
     standing[plot] is none or (old standing)[plot] is not none or book.tenancies[plot] is not none
   }
+
+  claim every plot: Cell { buildings.suits(standing[plot], book.tenancies[plot]) }
 
   for plot in 0..cell_count {
     standing[plot] = buildings.update(standing[plot], book.tenancies[plot], year)
