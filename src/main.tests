@@ -19,6 +19,15 @@ test "q quits, and the terminal is put back" {
   expect Stdout.out.contains("◆◆")
 }
 
+test "the valley is the one whose seed is given" {
+  run_as_written()
+  Env.arguments = ["4321"]
+  Stdin.after(1s, "?")
+  Stdin.after(2s, "q")
+  Stdin.after(3s, "q")
+  expect main() == 0 and Stdout.out.contains("4321")
+}
+
 test "Ctrl-C isn't a success" {
   run_as_written()
   Stdin.after(1s, "\x03")

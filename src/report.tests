@@ -1,6 +1,7 @@
 import ./land { Work }
 import ./model
-import ./sketch { at, land_of }
+import ./sketch { at, land_of, profile_of }
+import ./tenants { Tenant }
 
 // The footpath is a short cut to the lower street, and the bridge takes carts the long way round.
 const loop_with_short_cut: [Str] = ["......", "L#####", "-~~~~=", "######", "-....."]
@@ -122,3 +123,32 @@ test "a shop's report gives its passers and its walk, and a way's gives its traf
 }
 
 fn commuters(count: Int) -> Text { count.with_noun("commuter", "commuters") }
+
+test "a bid's line has its whole amount, and its bidder" {
+  bidder = Tenant { id: 0, profile: profile_of(:shop) }
+  expect bid_line("lost", Bid { bidder, amount: 8 }) == "lost   £8  Abbot's inn"
+  expect bid_line("lost", Bid { bidder, amount: 1234 }) == "lost £1234  Abbot's inn"
+}
+
+test "a report gives the year that a building changed use or emptied, and an empty one has no bids" {
+  var place = grown(1, 0), changes = 0, emptied = 0
+  for age in 0..45 {
+    if age == 40 { place.lay(at(5, 2), :removal) }
+    before = copy place
+    place.run_year()
+    for plot, building in before.buildings {
+      was = building else continue
+      lines = texts(summary(place, plot))
+      if place.register.tenant(plot) is some(tenant) {
+        if tenant.use() == was.use { continue }
+        expect lines[2] == "A {was.use.name} until {place.year}"
+        changes += 1
+      } else if before.register.tenant(plot) is not none {
+        expect lines[0] == "Empty since {place.year}" and lines.size == 3
+        emptied += 1
+      }
+    }
+  }
+
+  expect changes > 0 and emptied > 0
+}

@@ -3,6 +3,7 @@ import extra/tui { Frame }
 import ./grid { Cell }
 import ./land { Ground }
 import ./report
+import ./tenants { Use }
 
 const left = "\x1b[D"
 
@@ -185,10 +186,12 @@ test "an auction of over forty bids shows each loser once, from the highest to t
   expect seen == losers
 }
 
-test "the years wait while a plot is inspected" {
+test "the years wait while a dialog is open, and its keys don't reach the town" {
   var game = Game()
-  game.press(" i")
+  game.press("rh {each("i", "?", "q")}")
+  land = copy game.state.town.land
   expect game.wait(5s).contains(" 1800 ")
+  expect game.press("drh").contains(" 1800 ") and game.state.town.land == land
   game.press(escape)
   expect game.wait(600ms).contains(" 1801 ")
 }
@@ -232,6 +235,40 @@ test "the last lens compares rents with those before the latest works" {
 
     expect game.state.measure(plot) == expected
   }
+}
+
+test "the latest works are all that was laid in one year, even if it turned someone out" {
+  var game = Game()
+  game.press("rHHnnlllll")
+  (home, before) = (game.state.cursor + grid.columns, copy game.state.town.register.tenancies)
+  rent = before[home]?.rent else panic("it's vacant")
+  game.press("rj\rj6")
+  expect game.ground(-5, 2) == :road and game.state.measure(home) == 8 - rent
+}
+
+test "the legend and the news count what the town has, and what this year changed" {
+  var game = Game(), changes = 0
+  expect game.press("rHHddd").contains(" 1830 ")
+  game.press("llx")
+  for _ in 0..20 {
+    before = copy game.state.town.buildings
+    screen = game.press("n")
+    (book, after) = (game.state.town.register, game.state.town.buildings)
+    plots = List.filled_by(grid.cell_count, plot => plot)
+    for use in Use.all {
+      expect screen.contains(" {plots.count(plot => book.has(plot, use))} {use.name}")
+    }
+
+    empty = plots.count(plot => after[plot] is not none and book.tenant(plot) is none)
+    changed = plots.count(
+      plot => before[plot] is some(was) and after[plot] is some(now) and was.use != now.use
+    )
+    expect screen.contains(" {empty} empty  {game.state.town.survey.open_jobs()} job")
+    expect screen.contains(" {changed} changed use")
+    changes += changed
+  }
+
+  expect changes > 0
 }
 
 test "the year's news counts the buildings that rose and emptied" {
