@@ -28,6 +28,8 @@ pub fn list_bidders(market: Market, book: Register) -> List<Bidder> {
     stands_for(result[i], entry.key, entry.value)
   }
 
+  claim every bidder in result { keeps_job(market, bidder) }
+
   var bidders = List<Bidder>(), openings = list_openings(market.survey)
   for id, seeker in book.seekers {
     tenant = Tenant { id, profile: seeker.profile }
@@ -44,6 +46,15 @@ spec fn stands_for(bidder: Bidder, id: Size, seeker: Seeker) -> Bool {
     and bidder.tenant.profile == seeker.profile
     and bidder.prospect.profile == seeker.profile
     and bidder.prospect.plot == seeker.former_plot
+}
+
+// A household that moves measures each plot from the job that it has.
+spec fn keeps_job(market: Market, bidder: Bidder) -> Bool {
+  if bidder.tenant.use() is :home
+      and bidder.prospect.plot is some(home)
+      and market.survey.commutes[home] is some(daily) {
+    bidder.prospect.work == market.prospect(bidder.tenant.profile, daily.workplace, home).work
+  }
 }
 
 // A bidder offers what a plot is worth to it, unless that's less than a field earns.

@@ -186,6 +186,12 @@ test "an auction of over forty bids shows each loser once, from the highest to t
   expect seen == losers
 }
 
+test "Enter inspects a plot too, while the pen is lifted" {
+  var game = Game()
+  expect not game.press("rHHnlllllllllj").contains("Worth £")
+  expect game.press("\r").contains("Worth £")
+}
+
 test "the years wait while a dialog is open, and its keys don't reach the town" {
   var game = Game()
   game.press("rh {each("i", "?", "q")}")
