@@ -103,6 +103,11 @@ pub fn Town.lay(edit self, cell: Cell, work: Work) {
 }
 
 fn turned_out(take book: Register, plot: Cell) -> Register {
+  claim (old book).tenant(plot) is some(mover) and result.is_moving(mover, plot)
+  claim every other: Cell {
+    result.tenancies[other] == if other == plot { none } else { (old book).tenancies[other] }
+  }
+
   book.vacate(plot)
   book
 }
