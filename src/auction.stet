@@ -108,6 +108,7 @@ fn most_wanted(lots: [Lot]) -> Size? {
 
   var best: (Size, Int)? = none
   for at, lot in lots {
+    // The best is a real bid, and none in the lots so far is higher.
     invariant if best is some((leader, amount)) {
       has_bid_of(lots, leader, amount) and is_ceiling(lots[..at], amount)
     } else {

@@ -37,6 +37,7 @@ pub fn Routes.new(map: Land, mode: Mode, origin: Cell) -> Routes {
   // in time that this is rare, and it's faster than keeping the queue sorted.
   var queue: List<Cell> = [origin], done = 0
   while done < queue.size {
+    // Every time so far comes from a journey that can be made.
     invariant is_traceable(map, mode, origin, arrivals)
 
     // Only a queued cell can still offer a quicker journey, so an empty queue means that none can.

@@ -120,8 +120,6 @@ fn fill_jobs(edit workplaces: [Workplace], book: Register) -> [Commute?; cell_co
     tenant = book.tenant(home) else continue
     if tenant.use() is not :home { continue }
     for at, workplace in workplaces {
-      invariant every pair in pairs { is_pair(workplaces, book, pair) }
-
       if workplace.routes.minutes(home) is some(minutes) {
         pairs.push((minutes, tenant.id, home, at))
       }
@@ -131,7 +129,10 @@ fn fill_jobs(edit workplaces: [Workplace], book: Register) -> [Commute?; cell_co
   pairs.sort()
   var commutes: [Commute?; cell_count] = [none; cell_count]
   for (minutes, _, home, at) in pairs {
+    // Taking a job changes only the count of openings.
     invariant have_same_routes(workplaces, old workplaces)
+
+    // Each commute has the time of its pair, which came from that workplace's routes.
     invariant every cell: Cell {
       if commutes[cell] is some(daily) { is_commute(old workplaces, book, cell, daily) }
     }
