@@ -3,7 +3,8 @@
 ## Open questions
 - **Does a bid still stand once its bidder has won another plot?** SPEC.md doesn't say. Here it
   doesn't, since that would give a household two homes. Plots are sold one at a time, the most
-  wanted first, and a winner takes no part in that year's later sales.
+  wanted first, and a winner takes no part in that year's later sales. So a bid is withdrawn only
+  when its bidder has won with one at least as high.
 - **Is the population counted in people or in households?** Here it's people. Nobody is born or
   dies, since the population has to equal arrivals minus departures.
 
@@ -24,13 +25,15 @@
 - Of equal bids, the one made first wins, and those already in town bid before newcomers.
 - The winner pays their bid. After that, the rent is reset each year to what the plot is worth to
   them. If that's under £8, they give it up and bid for another.
+- A year's rents and bids go by the town as it stood before that year's moves, so a rent can differ
+  from what the inspector says that the plot is worth now.
 - A tenant bids £4 less for any plot but the one that they have, for the cost of moving.
 - When a lease ends, about one tenant in seven leaves town without bidding.
 - A newcomer who wins no plot counts as neither an arrival nor a departure.
 - Jobs go to the households with the shortest commutes, and are matched again after every change. A
   household that can reach no job bids near an open one, or else leaves.
-- One workshop comes to look each year. So do up to two shops, while there's less than one for every
-  eight households.
+- One workshop comes to look each year. So do up to two shops, as long as the town would still have
+  eight households for each shop.
 - "Nearby" is measured along routes too: six minutes for a shop, and four for a workshop's noise and
   for the price of ground.
 - A tenant who signs a lease rebuilds if their rent calls for a taller building, or if it's 70 years old. An empty

@@ -36,27 +36,48 @@ to see who won it and who lost it, and press `2` to see the rents.
   a shop. A building that nobody wants stands empty, and in the end falls down.
 
 ## What's proved
-- **The highest bid wins.** Each plot is sold to the highest of the bids that still stand, and the
-  others are kept as its losing bids. A bid stops standing only when its bidder has won another plot.
-  Every vacant field is up for auction, and no other cell is. The report of an auction has a line
-  for each losing bid.
+- **The highest bid wins.** After a year, or after the pen turns a tenant out, every bid for every
+  vacant field has been answered. Either it's among that plot's losing bids, and the plot went for
+  at least as much, or its bidder won that plot or another with a bid at least as high. The winner's
+  rent is its bid, no bid is made up, and only vacant fields are sold. Everyone who's looking bids
+  for each vacant field what it's worth to them, unless that's less than a field earns. Which
+  newcomers come, and who wins a tie, are only tested.
+- **Every losing bid is kept and reported,** however many there are. A plot's report ends with a
+  line for each. The wording of a line, and that you can scroll to it, are only tested.
+- **Rent follows worth.** Each year, a tenant whose lease still runs stays on at exactly what the
+  plot is worth to it, whether that's more or less than before. If it's less than a field earns, or
+  a route that it needs is gone, it gives the plot up and may bid for another. No rent is ever less
+  than a field earns. The amounts that add up to a plot's worth are only tested, apart from the
+  charge for travel below.
 - **Distance follows routes.** Each time that the route finder gives is that of a real journey over
   the ways, no journey is quicker, and it gives no time only where there's no journey. The town's
-  times are never left over from before a way was changed.
+  times are never left over from before a way was changed. Commutes, walks from the landing, and
+  which shops and workshops are nearby all use its times on foot, and hauls use its times by cart.
+  A household is charged for the minutes from its workplace, and a workshop for those of its haul,
+  and neither bids without such a route. Which job a household gets is only tested, and so are the
+  times on the screen.
 - **The population equals arrivals minus departures,** where the population is the people in all of
   the homes.
 - **Each household has exactly one home.** No tenant has two plots, and between years nobody is
-  waiting for one.
-- **Only you change the ways.** A year leaves the land as it was, and a stroke of the pen changes the
-  ground of just one cell. Tenants and buildings are only ever on fields.
+  waiting for one. Each tenant has a building of its own use, and every other building is empty.
+- **Only you change the ways.** A year leaves the land as it was. A stroke of the pen changes the
+  ground of just one cell, to what that pen lays, and moving the pen or putting it down turns nobody
+  out. Tenants and buildings are only ever on fields. What each key does is only tested.
 
 These cover the calls that return. It isn't proved that the program never panics.
 
 ## What's only tested
-- Who bids and how much, and that bids, jobs and customers use the route finder's times.
+- Against a slow, plain model, on jumbled towns in each corner of the map: who gets which job, the
+  path of each commute, the price of ground nearby, the traffic, and the shops' customers.
+- Against that model's times, on grown towns: each time in a report, the map's commute coloring, and
+  the route that's drawn from a tenant.
+- Over decades of a large town: which newcomers come, that residents bid first, the length of leases,
+  and how many tenants retire. A tenant who doesn't retire bids again.
 - That arrivals and departures are each the people who really came and went.
-- Leases, rents, buildings, the route that's drawn from a tenant, and the rest of the screen and keys.
+- By example: the minutes that a cell takes, the amounts in an appraisal, ties, when buildings rise
+  and fall, and the rest of the screen and keys. That includes scrolling through an auction of over
+  forty bids.
 - The built program, on a valley that's covered in streets, for three centuries.
 
-That each winner is still looking for a plot, and that the plot is still vacant, is checked as they
-move in.
+That no plot is put up for auction twice at once, that each winner is still looking for a plot, and
+that the plot is still vacant, are checked at run time.
