@@ -71,8 +71,8 @@ These cover the calls that return. It isn't proved that the program never panics
   path of each commute, the price of ground nearby, the traffic, and the shops' customers.
 - Against that model's times, on grown towns: each time in a report, the map's commute coloring, and
   the route that's drawn from a tenant.
-- Over decades of a large town: which newcomers come, that residents bid first, the length of leases,
-  and how many tenants retire. A tenant who doesn't retire bids again.
+- Over decades of a large town: which newcomers come, that residents bid first, the length of
+  leases, and how many tenants retire. A tenant who doesn't retire bids again.
 - That arrivals and departures are each the people who really came and went.
 - By example: the minutes that a cell takes, the amounts in an appraisal, ties, when buildings rise
   and fall, and the rest of the screen and keys. That includes scrolling through an auction of over
