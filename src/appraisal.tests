@@ -96,3 +96,9 @@ fn terms_of(kind: Kind, lines: [Str], plot: Cell) -> List<Term>? {
   market = bidding.market_of(map, register_of(lines), found, 0)
   market.appraise(market.prospect(Profile { kind, surname: 0, luck: 2 }, map.landing, plot), plot)
 }
+
+test "a workshop isn't short of hands because of jobs that no route leads to" {
+  // Eighteen households fill the landing and its workshop. The four beyond the gap have nobody.
+  lines = ["HHHHHHHHH.......", "L#########.#####", "HWHHHHHHHH..WWWW"]
+  expect terms_of(:workshop(:smithy), lines, at(1, 2))?.any(each => each.factor is :labor) == false
+}
