@@ -1,5 +1,5 @@
 import ./bidding
-import ./sketch { at, land_of, profile_of, register_of, survey_of }
+import ./sketch { at, jumbled, land_of, profile_of, register_of, survey_of }
 import ./tenants { Kind, Use }
 
 // A household here works at the landing.
@@ -101,4 +101,29 @@ test "a workshop isn't short of hands because of jobs that no route leads to" {
   // Eighteen households fill the landing and its workshop. The four beyond the gap have nobody.
   lines = ["HHHHHHHHH.......", "L#########.#####", "HWHHHHHHHH..WWWW"]
   expect terms_of(:workshop(:smithy), lines, at(1, 2))?.any(each => each.factor is :labor) == false
+}
+
+// Returns what each plot of a jumble is worth to each kind of tenant, if it were already there.
+fn appraise_jumble(lines: [Text]) -> List<List<Term>?> {
+  drawn = lines.map(line => line[..])
+  (map, book, found) = (land_of(drawn), register_of(drawn), survey_of(drawn))
+  market = bidding.market_of(map, book, found, 0)
+  plots = List.filled_by(64, i => at(i % 8, i / 8))
+  plots.flat_map(plot => Use.all.map(use => market.reappraise(profile_of(use), plot)))
+}
+
+test "a district that no route leads to makes no difference to what any plot is worth" (
+  seed: Int,
+  district: [Use?; 30],
+) {
+  street_side = district.map(use => match use {
+    some(:home) => "H"
+    some(:shop) => "S"
+    some(:workshop) => "W"
+    none => "."
+  })
+
+  cut_off: List<Text> = ["", street_side.join(""), "#".repeat(district.size)]
+  (alone, beside) = (appraise_jumble(jumbled(seed)), appraise_jumble(jumbled(seed) + cut_off))
+  for i, terms in alone { expect beside[i] == terms }
 }

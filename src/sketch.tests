@@ -1,4 +1,5 @@
 // Helpers for tests, which draw a small land in the top left corner of the map.
+import random
 import ./grid { Cell }
 import ./auction { Bid, Lot }
 import ./land { Ground, Land }
@@ -64,6 +65,22 @@ pub fn move_in(edit book: Register, use: Use, plot: Cell) {
 }
 
 pub fn survey_of(lines: [Str]) -> Survey { Survey(land_of(lines), register_of(lines)) }
+
+// Returns a jumble of ways and tenants, eight cells square, with the landing on a street across it.
+pub fn jumbled(seed: Int) -> List<Text> {
+  var rng = random.new(seed), lines = List<Text>()
+  for row in 0..8 {
+    marks = if row == 3 { "###--" } else { "######---=~.HHHHHHHSW" }
+    var line = ""
+    for column in 0..8 {
+      line.push(if (column, row) == (2, 3) { 'L' } else { marks[rng.below(marks.size)] })
+    }
+
+    lines.push(line)
+  }
+
+  lines
+}
 
 pub type Corner = top_left | top_right | bottom_left | bottom_right
 

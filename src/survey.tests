@@ -1,6 +1,5 @@
-import random
 import ./model
-import ./sketch { Corner, at, land_of, move_in, moved, register_of, survey_of }
+import ./sketch { Corner, at, jumbled, land_of, move_in, moved, register_of, survey_of }
 
 test "a household takes the job that's nearest by road, and not the one just over the river" {
   found = survey_of(["L###H~W", "...#.~#", "...##=#"])
@@ -72,20 +71,8 @@ test "people walk a footpath to a job, a shop or a neighbor, and carts don't tak
   expect found.walks.minutes(at(9, 1)) == 11 and found.hauls.minutes(at(9, 1)) is none
 }
 
-// Returns a jumble of ways and tenants, eight cells square, with the landing on a street across it.
 fn jumble(seed: Int, corner: Corner) -> (Land, Register) {
-  var rng = random.new(seed), lines = List<Text>()
-  for row in 0..8 {
-    marks = if row == 3 { "###--" } else { "######---=~.HHHHHHHSW" }
-    var line = ""
-    for column in 0..8 {
-      line.push(if (column, row) == (2, 3) { 'L' } else { marks[rng.below(marks.size)] })
-    }
-
-    lines.push(line)
-  }
-
-  drawn = moved(lines, corner)
+  drawn = moved(jumbled(seed), corner)
   (land_of(drawn.map(line => line[..])), register_of(drawn.map(line => line[..])))
 }
 
