@@ -32,6 +32,8 @@
 - A newcomer who wins no plot counts as neither an arrival nor a departure.
 - Jobs go to the households with the shortest commutes, and are matched again after every change. A
   household that can reach no job bids near an open one, or else leaves.
+- A workshop bids £1 less for each open job in town, and for every eight workshops. Jobs and
+  workshops that are cut off from the landing don't count, and no newcomer comes for such a job.
 - One workshop comes to look each year. So do up to two shops, as long as the town would still have
   eight households for each shop.
 - "Nearby" is measured along routes too: six minutes for a shop, and four for a workshop's noise and

@@ -7,6 +7,7 @@ import ./register { Register, Seeker }
 import ./survey { Survey }
 import ./tenants { Tenant }
 
+// Jobs and rivals count only if the landing has a route to them.
 pub fn market_of(map: Land, book: Register, found: Survey, trade: Int) -> Market {
   from map, found
 
@@ -14,8 +15,10 @@ pub fn market_of(map: Land, book: Register, found: Survey, trade: Int) -> Market
     map,
     survey: found,
     trade,
-    open_jobs: found.open_jobs(),
-    workshops: book.count(:workshop),
+    open_jobs: list_openings(found).size,
+    workshops: found.workplaces.count(
+      place => book.has(place.plot, :workshop) and found.is_joined(place.plot)
+    ),
   }
 }
 
@@ -100,10 +103,10 @@ pub fn collect_lots(market: Market, book: Register) -> List<Lot> {
 // Returns the workplace of each open job. A job that can't be reached from the landing isn't known.
 pub fn list_openings(found: Survey) -> List<Cell> {
   found.workplaces
-    .filter_map(place => if found.walks.minutes(place.plot) is none {
-      none
-    } else {
+    .filter_map(place => if found.is_joined(place.plot) {
       (place.plot, place.openings)
+    } else {
+      none
     })
     .flat_map(((plot, openings)) => List.filled(openings, plot))
 }

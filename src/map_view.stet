@@ -48,7 +48,7 @@ fn tile_at(state: App, cell: Cell) -> Tile {
 fn plain_tile(place: Town, cell: Cell) -> Tile {
   if place.buildings[cell] is some(building) { return tiles.building_tile(building) }
   shown = tiles.ground_tile(place.land, cell)
-  is_cut_off = place.land.grounds[cell].is_way and place.survey.walks.minutes(cell) is none
+  is_cut_off = place.land.grounds[cell].is_way and not place.survey.is_joined(cell)
   if is_cut_off { tiles.cut_off(shown) } else { shown }
 }
 

@@ -195,4 +195,8 @@ pub fn Survey.workplace(self, plot: Cell) -> read Workplace? {
   @workplaces.first_where(workplace => workplace.plot == plot)
 }
 
+// Returns whether the landing has a route to a cell.
+pub fn Survey.is_joined(self, cell: Cell) -> Bool { @walks.minutes(cell) is not none }
+
+// Counts every job that isn't filled, even where it's cut off.
 pub fn Survey.open_jobs(self) -> Int { @workplaces.sum(workplace => workplace.openings) }
