@@ -1,4 +1,4 @@
-import ./sketch { Corner, at, land_of, moved }
+import ./sketch { Corner, at, land_of, moved, register_of }
 import ./tenants { Tenant }
 
 const street: [Str] = ["", "L###########"]
@@ -64,6 +64,24 @@ test "a district empties out when its bridge is taken up" {
 
   for _ in 0..15 { place.run_year() }
   expect place.buildings[at(3, 0)] is none
+}
+
+// Returns a town that starts with the tenants of a sketch.
+fn settled(lines: [Str]) -> Town {
+  (map, book) = (land_of(lines), register_of(lines))
+  var place = Town(1, map)
+  place.survey = Frozen.of(Survey(map, book))
+  update_buildings(edit place.buildings, book, first_year)
+  place.register = book
+  place
+}
+
+test "a household that's cut off along with its workplace moves to be near an open job" {
+  var place = settled(["L######=###", "........WH"])
+  family = place.register.tenant(at(9, 1))
+  place.lay(at(7, 0), :removal)
+  if each(false, true) { place.lay(at(9, 1), :road) } else { place.run_year() }
+  expect place.register.tenancies.count(held => held?.tenant() == family) == 1
 }
 
 // The homes are far enough from the bridge that it doesn't bring any workshop next door to them.
