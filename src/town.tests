@@ -1,4 +1,4 @@
-import ./sketch { Corner, at, land_of, moved, register_of }
+import ./sketch { Corner, at, jumbled, land_of, moved, register_of }
 import ./tenants { Tenant }
 
 const street: [Str] = ["", "L###########"]
@@ -187,11 +187,35 @@ fn big_land() -> Land {
   land_of(lines.map(line => line[..]))
 }
 
-// Returns who will bid next year, in the order that they'll bid in.
-fn next_seekers(place: Town) -> Map<Size, register.Seeker> {
+fn next_market(place: Town) -> Market {
   next_trade = trade.level(place.seed, place.year + 1 - first_year)
-  market = bidding.market_of(place.land, place.register, place.survey.value, next_trade)
-  open_bidding(place.register, market, place.seed, place.year + 1).seekers
+  bidding.market_of(place.land, place.register, place.survey.value, next_trade)
+}
+
+fn next_bidding(place: Town) -> Register {
+  open_bidding(place.register, next_market(place), place.seed, place.year + 1)
+}
+
+// Returns who will bid next year, in the order that they'll bid in.
+fn next_seekers(place: Town) -> Map<Size, register.Seeker> { next_bidding(place).seekers }
+
+test "a household that's in town is never shut out of a plot that a new one can use" (seed: Int) {
+  var place = settled(jumbled(seed).map(line => line[..]))
+  for _ in 0..2 {
+    market = next_market(place)
+    bidders = bidding.list_bidders(market, next_bidding(place))
+    families = bidders.filter(each => each.tenant.use() is :home).map(each => each.prospect)
+    residents = families.filter(each => each.plot is not none)
+    newcomers = families.filter(each => each.plot is none)
+    for i in 0..81 {
+      plot = at(i % 9, i / 9)
+      if newcomers.any(each => market.appraise(each, plot) is not none) {
+        expect residents.all(each => market.appraise(each, plot) is not none)
+      }
+    }
+
+    place.run_year()
+  }
 }
 
 // Returns the most households and the most shops that came in any one year.
