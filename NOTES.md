@@ -31,7 +31,8 @@
 - When a lease ends, about one tenant in seven leaves town without bidding.
 - A newcomer who wins no plot counts as neither an arrival nor a departure.
 - Jobs go to the households with the shortest commutes, and are matched again after every change. A
-  household that can reach no job bids near an open one, or else leaves.
+  household that moves keeps its job. If it has none, or one that's cut off from the landing, it bids
+  near an open one, which needn't be the nearest. Residents get the open jobs before newcomers.
 - A workshop bids £1 less for each open job in town, and for every eight workshops. Jobs and
   workshops that are cut off from the landing don't count, and no newcomer comes for such a job.
 - One workshop comes to look each year. So do up to two shops, as long as the town would still have

@@ -51,11 +51,12 @@ spec fn stands_for(bidder: Bidder, id: Size, seeker: Seeker) -> Bool {
     and bidder.prospect.plot == seeker.former_plot
 }
 
-// A household that moves measures each plot from the job that it has.
+// A household that moves measures each plot from the job that it has, unless that's cut off.
 spec fn keeps_job(market: Market, bidder: Bidder) -> Bool {
   if bidder.tenant.use() is :home
       and bidder.prospect.plot is some(home)
-      and market.survey.commutes[home] is some(daily) {
+      and market.survey.commutes[home] is some(daily)
+      and market.survey.is_joined(daily.workplace) {
     bidder.prospect.work == market.prospect(bidder.tenant.profile, daily.workplace, home).work
   }
 }
@@ -111,11 +112,10 @@ pub fn list_openings(found: Survey) -> List<Cell> {
     .flat_map(((plot, openings)) => List.filled(openings, plot))
 }
 
-// A household keeps the job that it has, or else takes one of the openings.
+// A household keeps the job that it has. If it has none, or one that's cut off from the landing, it
+// takes one of the openings while they last.
 fn job_for(seeker: Seeker, found: Survey, edit openings: List<Cell>) -> Cell? {
-  if seeker.former_plot is some(home) and found.commutes[home] is some(commute) {
-    return commute.workplace
-  }
-
-  openings.pop()
+  job = if seeker.former_plot is some(home) { found.commutes[home]?.workplace } else { none }
+  if job is some(workplace) and found.is_joined(workplace) { return job }
+  openings.pop() else job
 }

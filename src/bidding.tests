@@ -28,6 +28,14 @@ test "a household that moves keeps its job, and one with no job doesn't bid" {
   expect bids_in(lines, book) == [(at(9, 0), [26]), (at(0, 1), [42]), (at(1, 1), [44])]
 }
 
+test "a household whose job is cut off keeps it if none is open, and can bid for its own home" {
+  // The home in the gap opens onto both streets, and works in the shop.
+  lines = ["L########H##", "HHHHHHHH...S"]
+  var book = register_of(lines)
+  book.vacate(at(9, 0))
+  expect bids_in(lines, book) == [(at(9, 0), [46])]
+}
+
 test "a lot takes every bid, however many there are" {
   lines = ["L#."]
   var book = register_of(lines)

@@ -77,10 +77,11 @@ fn settled(lines: [Str]) -> Town {
 }
 
 test "a household that's cut off along with its workplace moves to be near an open job" {
-  var place = settled(["L######=###", "........WH"])
-  family = place.register.tenant(at(9, 1))
-  place.lay(at(7, 0), :removal)
-  if each(false, true) { place.lay(at(9, 1), :road) } else { place.run_year() }
+  // The near bank has a plot for everyone who bids.
+  var place = settled(["", "L######=###", "........WH"])
+  family = place.register.tenant(at(9, 2))
+  place.lay(at(7, 1), :removal)
+  if each(false, true) { place.lay(at(9, 2), :road) } else { place.run_year() }
   expect place.register.tenancies.count(held => held?.tenant() == family) == 1
 }
 
