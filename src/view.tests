@@ -301,6 +301,13 @@ test "q asks first, once there's a town to lose" {
   expect game.session.has_quit()
 }
 
+test "q asks first if a town is still standing after its ways were taken up" {
+  var game = Game()
+  game.press("rHdddxL")
+  expect game.state.town.population() > 0
+  expect game.press("q").contains("Quit?") and not game.session.has_quit()
+}
+
 test "any keys can be pressed on a screen of any size" (choices: [u8; 30], columns: u8, rows: u8) {
   keys = "hjklhjklHJKLrbfx\r\x1b nd+-c123456i?".char_list()
   var game = Game((columns, rows % 40))
