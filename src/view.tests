@@ -308,6 +308,16 @@ test "q asks first if a town is still standing after its ways were taken up" {
   expect game.press("q").contains("Quit?") and not game.session.has_quit()
 }
 
+test "q quits at once only if the same seed would give the game back" (choices: [u8; 4]) {
+  keys = "hlrbfxn".char_list()
+  var game = Game()
+  for choice in choices { game.press("{keys[choice % keys.size]}") }
+  (now, start) = (copy game.state.town, App.new(1).town)
+  is_new = now.land == start.land and now.year == start.year and now.buildings == start.buildings
+  game.press("q")
+  expect game.session.has_quit() == is_new
+}
+
 test "any keys can be pressed on a screen of any size" (choices: [u8; 30], columns: u8, rows: u8) {
   keys = "hjklhjklHJKLrbfx\r\x1b nd+-c123456i?".char_list()
   var game = Game((columns, rows % 40))
