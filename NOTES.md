@@ -46,4 +46,5 @@
   vacant plots at once, and leaves town if none will do.
 - A road may replace a footpath, but a footpath that meets a road leaves it a road.
 - Putting a pen down pauses the years, and they wait while a dialog is open.
+- `q` asks first, once a way has been laid or a year has run. Ctrl-C doesn't ask.
 - The player's "latest works" are all that she laid or took up in the last year in which she did any.

@@ -114,3 +114,5 @@ pub fn App.next_lens(edit self) {
 
 // The landing is the only way that's there from the start.
 pub fn App.has_laid_ways(self) -> Bool { @town.land.grounds.count(ground => ground.is_way) > 1 }
+
+pub fn App.has_town_to_lose(self) -> Bool { @has_laid_ways() or @town.year > town.first_year }

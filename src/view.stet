@@ -34,7 +34,7 @@ pub fn show(edit state: App) {
   time_keys(edit state)
   lens_keys(edit state)
   if ui.is_pressed(:char('q')) {
-    if state.has_laid_ways() { state.dialog = :quit } else { ui.quit() }
+    if state.has_town_to_lose() { state.dialog = :quit } else { ui.quit() }
   }
 
   if ui.is_pressed(:char('?')) { state.dialog = :help }
