@@ -152,3 +152,22 @@ test "a report gives the year that a building changed use or emptied, and an emp
 
   expect changes > 0 and emptied > 0
 }
+
+test "a building's former use ends when it emptied, and not when it was taken again" {
+  var place = Town(1, land_of(["", "L##=######"]))
+  for _ in 0..20 { place.run_year() }
+  place.lay(at(3, 1), :removal)
+  for _ in 0..10 { place.run_year() }
+  place.lay(at(3, 1), :bridge)
+  before = copy place.buildings
+  place.run_year()
+  var changes = 0
+  for plot, building in before {
+    was = building else continue
+    if was.empty_since != 1821 or place.buildings[plot]?.use == was.use { continue }
+    expect summary(place, plot)[2].text == "A {was.use.name} until 1821"
+    changes += 1
+  }
+
+  expect changes > 0
+}
