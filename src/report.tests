@@ -1,7 +1,7 @@
 import ./land { Work }
 import ./model
 import ./sketch { at, land_of, profile_of }
-import ./tenants { Tenant }
+import ./tenants { Tenant, Use }
 
 // The footpath is a short cut to the lower street, and the bridge takes carts the long way round.
 const loop_with_short_cut: [Str] = ["......", "L#####", "-~~~~=", "######", "-....."]
@@ -170,4 +170,30 @@ test "a building's former use ends when it emptied, and not when it was taken ag
   }
 
   expect changes > 0
+}
+
+test "a report's former use is the last other one that a tenant had there, and ends when it left" (
+  seed: u8,
+  spells: [u8; 4],
+) {
+  var place = Town(seed, land_of(["", "L##=######"]))
+
+  // For each plot and use, this has the year after the last in which such a tenant was there.
+  var ends = Map<(Cell, Use), Int>()
+  for i, spell in spells {
+    for _ in 0..=spell % 20 {
+      place.run_year()
+      for plot in 0..at(0, 3) {
+        if place.buildings[plot] is none { ends.retain((key, _) => key.0 != plot) }
+        use = place.register.tenant(plot)?.use() else continue
+        ends[(plot, use)] = place.year + 1
+        others = Use.all.filter(other => other != use and ends.has((plot, other)))
+        former = others.max_by(other => ends[(plot, other)])
+        expected = former.map(other => "A {other.name} until {ends[(plot, other)]}")
+        expect texts(summary(place, plot)).first_where(text => text.starts_with("A ")) == expected
+      }
+    }
+
+    place.lay(at(3, 1), if i % 2 == 0 { :removal } else { :bridge })
+  }
 }
