@@ -9,7 +9,9 @@ const years_to_wear_out = 70
 
 pub type Stories = Int where 1 <= it <= 3
 
-pub data FormerUse { use: Use, until: Int }
+// Its last tenant left in `until`, and the present use began in `replaced`. In between, the
+// building stood empty.
+pub data FormerUse { use: Use, until: Int, replaced: Int }
 
 pub data Building {
   use: Use,
@@ -42,7 +44,7 @@ pub fn update(before: Building?, tenancy: Tenancy?, year: Int) -> Building? {
   former_use = if use == standing.use {
     standing.former_use
   } else {
-    FormerUse { use: standing.use, until: year }
+    FormerUse { use: standing.use, until: standing.empty_since else year, replaced: year }
   }
 
   is_worn_out = year - standing.built >= years_to_wear_out

@@ -20,8 +20,11 @@ test "a building is made taller only with a new lease" {
 }
 
 test "a building that changes use keeps its age" {
-  expect update(cottage, leased("S", 1815, 20), 1815)
-    == Building { ..cottage, use: :shop, former_use: FormerUse { use: :home, until: 1815 } }
+  expect update(cottage, leased("S", 1815, 20), 1815) == Building {
+    ..cottage,
+    use: :shop,
+    former_use: FormerUse { use: :home, until: 1815, replaced: 1815 },
+  }
 }
 
 test "an empty building can be taken again, until it falls down" {

@@ -141,7 +141,7 @@ test "a report gives the year that a building changed use or emptied, and an emp
       lines = texts(summary(place, plot))
       if place.register.tenant(plot) is some(tenant) {
         if tenant.use() == was.use { continue }
-        expect lines[2] == "A {was.use.name} until {place.year}"
+        expect lines[2] == "A {was.use.name} until {was.empty_since else place.year}"
         changes += 1
       } else if before.register.tenant(plot) is not none {
         expect lines[0] == "Empty since {place.year}" and lines.size == 3

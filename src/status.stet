@@ -92,7 +92,7 @@ pub fn hint(state: App) -> Text {
 
 fn news(place: Town) -> Text {
   built = place.buildings.count(building => building?.built == place.year)
-  changed = place.buildings.count(building => building?.former_use?.until == place.year)
+  changed = place.buildings.count(building => building?.former_use?.replaced == place.year)
   emptied = place.buildings.count(building => building?.empty_since == place.year)
   "This year: {built} built, {changed} changed use, {emptied} emptied."
 }

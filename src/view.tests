@@ -285,6 +285,12 @@ test "the year's news counts the buildings that rose and emptied" {
   expect game.press("Lllllxn").contains("0 changed use, 8 emptied.")
 }
 
+test "the year's news counts an empty building that's taken for another use" {
+  var game = Game()
+  expect game.press("rHHddLxdr\rnk").contains("A home until 1821")
+  expect game.press("").contains("2 changed use")
+}
+
 test "the keys and the help fit on a screen of 80 by 24" {
   var game = Game((80, 24))
   expect game.press("").contains("q quit")
