@@ -97,6 +97,14 @@ spec fn charges(appraisal: List<Term>?, factor: Factor, route: Size?, per_minute
 
 // Appraises a plot for the tenant who has it.
 pub fn Market.reappraise(self, profile: Profile, plot: Cell) -> List<Term>? {
+  // A household is charged for the walk to its own job, and has no use for a home without one.
+  claim if profile.kind is :household(standing, _) and result is not none {
+    @survey.commutes[plot] is some(daily) and any place in @survey.workplaces {
+      place.plot == daily.workplace
+        and charges(result, :commute, place.routes.minutes(plot), standing.per_minute)
+    }
+  }
+
   @appraise(@prospect(profile, @survey.commutes[plot]?.workplace, plot), plot)
 }
 
