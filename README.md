@@ -40,22 +40,23 @@ to see who won it and who lost it, and press `2` to see the rents.
   vacant field has been answered. Either it's among that plot's losing bids, and the plot went for
   at least as much, or its bidder won that plot or another with a bid at least as high. The winner's
   rent is its bid, no bid is made up, and only vacant fields are sold. Everyone who's looking bids
-  for each vacant field what it's worth to them, unless that's less than a field earns. Which
-  newcomers come, and who wins a tie, are only tested.
+  for each vacant field what it's worth to them, unless that's less than a field earns. So a plot
+  can go for less than the bid of someone who won another, and that bid isn't shown. Which newcomers
+  come, and who wins a tie, are only tested.
 - **Every losing bid is kept and reported,** however many there are. A plot's report ends with a
   line for each. The wording of a line, and that you can scroll to it, are only tested.
 - **Rent follows worth.** Each year, a tenant whose lease still runs stays on at exactly what the
-  plot is worth to it, whether that's more or less than before. If it's less than a field earns, or
-  a route that it needs is gone, it gives the plot up and may bid for another. No rent is ever less
-  than a field earns. The amounts that add up to a plot's worth are only tested, apart from the
-  charge for travel below.
+  plot is worth to it, whether that's more or less than before. It gives the plot up, and may
+  bid for another, if that's less than a field earns, if a route that it needs is gone, or if it's a
+  household with no job. No rent is ever less than a field earns. The amounts that add up to a
+  plot's worth are only tested, apart from the charge for travel below.
 - **Distance follows routes.** Each time that the route finder gives is that of a real journey over
   the ways, no journey is quicker, and it gives no time only where there's no journey. The town's
   times are never left over from before a way was changed. Commutes, walks from the landing, and
   which shops and workshops are nearby all use its times on foot, and hauls use its times by cart.
   A household is charged for the minutes from its workplace, and a workshop for those of its haul,
-  and neither bids without such a route. Which job a household gets is only tested, and so are the
-  times on the screen.
+  and neither bids without such a route. Whether a household gets a job, and which, is only tested,
+  and so are the times on the screen.
 - **The population equals arrivals minus departures,** where the population is the people in all of
   the homes.
 - **Each household has exactly one home.** No tenant has two plots, and between years nobody is
@@ -73,6 +74,9 @@ These cover the calls that return. It isn't proved that the program never panics
   the route that's drawn from a tenant.
 - Over decades of a large town: which newcomers come, that residents bid first, the length of
   leases, and how many tenants retire. A tenant who doesn't retire bids again.
+- On jumbled towns: that a district with no route to it changes no plot's worth, and that a resident
+  household is never shut out of a plot that a newcomer can use.
+- Against a record of each year's tenants: what a building used to be, and until when.
 - That arrivals and departures are each the people who really came and went.
 - By example: the minutes that a cell takes, the amounts in an appraisal, ties, when buildings rise
   and fall, and the rest of the screen and keys. That includes scrolling through an auction of over
