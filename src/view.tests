@@ -186,6 +186,76 @@ test "an auction of over forty bids shows each loser once, from the highest to t
   expect seen == losers
 }
 
+// Returns the sidebar's lines, from the auction's heading down.
+fn auction_shown(screen: Str) -> List<Text> {
+  map_width = grid.columns * tile_width
+  lines = screen.lines()[1..=grid.rows].map(line => {
+    beside_map = line.pad_end(map_width).char_list()[map_width..].map(mark => "{mark}").join("")
+    copy beside_map.trim()
+  })
+
+  start = lines.find_where(line => line.starts_with("Auction of")) else panic("no auction is shown")
+  lines[start..].filter(line => not line.is_empty())
+}
+
+const gale_auction: List<Text> = [
+  "Auction of 1801, 9 bids",
+  "won   £31  Gale household",
+  "Withdrawn, having won elsewhere",
+  "£44  Ives's tannery, paid £48",
+  "£41  Sato household, paid £53",
+  "£40  Evans household, paid £50",
+  "£37  Birch household, paid £39",
+  "£37  Drake household, paid £41",
+  "£35  Cole household, paid £37",
+  "£34  Lund household, paid £36",
+  "£32  Yang household, paid £32",
+]
+
+test "the sidebar shows the withdrawn bids, whose figures don't follow the rents" {
+  var game = Game()
+  expect auction_shown(game.press("rHHnLlj")) == gale_auction
+  later = game.press("nnn")
+  expect later.contains("Rent £35") and auction_shown(later) == gale_auction
+}
+
+test "withdrawn bids come after those that lost" {
+  var game = Game()
+  lines = auction_shown(game.press("rHHnLLhk"))
+  expect lines[..2] == ["Auction of 1801, 9 bids", "won   £50  Evans household"]
+  expect lines[2..9].all(line => line.starts_with("lost "))
+  expect lines[9..] == ["Withdrawn, having won elsewhere", "£51  Sato household, paid £53"]
+}
+
+test "a bid that lost stays lost when its bidder goes on to win another plot" {
+  var game = Game()
+  lines = auction_shown(game.press("rHHnLLj"))
+  expect lines[..3]
+    == ["Auction of 1801, 9 bids", "won   £53  Sato household", "lost  £52  Evans household"]
+  expect lines.size == 10 and lines[2..].all(line => line.starts_with("lost "))
+}
+
+test "a plot that nobody else bid for is unopposed" {
+  var game = Game()
+  lines = auction_shown(game.press("rHHHLKKJJJJKKLKKJJJJdddddKKkllll"))
+  expect lines.size == 2 and lines[0] == "Auction of 1841, unopposed"
+  expect lines[1].ends_with("Holt's smithy")
+}
+
+test "each withdrawn bid can be read whole in the inspector, at 80 by 24" {
+  var game = Game((80, 24))
+  screen = game.press("rHHnLlji")
+  for line in gale_auction { expect screen.contains(line) }
+}
+
+test "the inspector scrolls to the withdrawn bids that a small screen hides" {
+  var game = Game((80, 12))
+  var seen = game.press("rHHnLlji")
+  expect not seen.contains(", paid")
+  for _ in report.summary(game.state.town, game.state.cursor) { seen += game.press("\x1b[B") }
+  for line in gale_auction { expect seen.contains(line) }
+}
+
 test "Enter inspects a plot too, while the pen is lifted" {
   var game = Game()
   expect not game.press("rHHnlllllllllj").contains("Worth £")
