@@ -1,3 +1,4 @@
+import ./report
 import ./sketch { Corner, at, jumbled, land_of, moved, register_of }
 import ./tenants { Tenant }
 
@@ -304,4 +305,73 @@ test "the same ways grow the same town in any corner of the map" {
 fn particulars(place: Town, plot: Cell) -> (Int, Int, Bid, List<Bid>)? {
   held = try place.register.tenancies[plot]
   (held.since, held.rent, held.sale.winner, held.sale.losers)
+}
+
+// A plain model of one round of bidding, which shares no code with auction.stet or report.stet.
+// Returns what each plot that's sold should say of its auction.
+fn expected_auctions(market: Market, book: Register, year: Int) -> Map<Cell, List<Text>> {
+  offers = bidding.collect_lots(market, book)
+    .flat_map(lot => lot.bids.map(bid => (lot.plot, bid)))
+    .sorted_by(((_, bid)) => -bid.amount)
+  var auctions = Map<Cell, List<Text>>(), paid = Map<Size, Int>()
+  for (plot, winner) in offers {
+    if auctions.has(plot) or paid.has(winner.bidder.id) { continue }
+    var lost = List<Text>(), withdrawn = List<Text>()
+    for (wanted, bid) in offers {
+      if wanted != plot or bid == winner { continue }
+      if paid.get(bid.bidder.id) is some(pounds) {
+        withdrawn.push("£{bid.amount} {bid.bidder.name()}, paid £{pounds}")
+      } else {
+        lost.push("lost £{bid.amount} {bid.bidder.name()}")
+      }
+    }
+
+    bids = offers.count(((wanted, _)) => wanted == plot)
+    title = if bids == 1 {
+      "Auction of {year}, unopposed"
+    } else {
+      "Auction of {year}, {bids} bids"
+    }
+
+    if not withdrawn.is_empty() { withdrawn.insert(0, "Withdrawn, having won elsewhere") }
+    auctions[plot] = [title, "won £{winner.amount} {winner.bidder.name()}"] + lost + withdrawn
+    paid[winner.bidder.id] = winner.amount
+  }
+
+  auctions
+}
+
+// Returns a plot's report from the auction's heading down, without the padding.
+fn reported_auction(place: Town, plot: Cell) -> List<Text>? {
+  lines = report.summary(place, plot).map(line => line.text.words().list().join(" "))
+  start = try lines.find_where(line => line.starts_with("Auction of"))
+  copy lines[start..]
+}
+
+test "whatever is laid, a tenant's report has each bid of its auction once, and never changes it" (
+  seed: u8,
+  steps: [Step; 12],
+) {
+  var place = Town(seed, land_of(["...~", "L##=###", ".#.~.-", ".#.~.-"]))
+  var expected = Map<Cell, List<Text>>()
+  for step in List.filled(9, Step.year) + steps {
+    sold = match step {
+      :lay(column, row, work) => {
+        (cell, before) = (at(column % 7, row % 4), copy place.register)
+        place.lay(cell, work) catch _ { continue }
+        if before.tenant(cell) is none { continue }
+        found = Survey(place.land, before)
+        market = bidding.market_of(place.land, before, found, place.trade())
+        expected_auctions(market, turned_out(before, cell), place.year)
+      }
+      :year => expected_auctions(next_market(place), next_bidding(place), place.year + 1)
+    }
+
+    if step is :year { place.run_year() }
+    for plot, lines in sold { expected[plot] = lines }
+    for plot in 0..at(0, 5) {
+      has_tenant = place.register.tenant(plot) is not none
+      expect reported_auction(place, plot) == if has_tenant { some(expected[plot]) } else { none }
+    }
+  }
 }
