@@ -5,13 +5,16 @@ None.
 
 ## Rules that must always hold
 1. A vacant plot goes to its highest bidder, of those who haven't already won another.
-2. Inspecting a plot shows every bid that lost it.
+2. Every bid made in the auction that a tenant won is in its plot's report exactly once, as won, lost
+   or withdrawn, and no other bid is. A bid is shown as withdrawn only if its maker won another plot
+   in that round, for the amount shown, which is at least as high.
 3. Distance is measured along routes that exist, by the quickest of them.
 4. The population equals arrivals minus departures. It's counted in people, and nobody is born or
    dies.
 5. Each household has exactly one home, and no plot has two tenants.
 6. I lay only roads, bridges and footpaths, and nobody else changes them. Buildings stand only on
    fields.
+7. The same seed and keys grow the same town.
 
 ## Other rules that a player would notice
 - Ways cost nothing, and can be taken up again. The valley is 40 cells by 24.
@@ -43,6 +46,10 @@ None.
 - A tenant who signs a lease rebuilds if their rent calls for a taller building, or if it's 70
   years old. An empty building falls down after 15 years.
 - A plot shows the auction that its present tenant won. An empty one shows none.
+- Withdrawn bids come after the losing ones, under a heading that's left out if there are none. The
+  highest is first, and of equal bids the one made first. Each has the bid that won its maker the
+  other plot, and neither figure changes afterwards.
+- An auction's heading counts the withdrawn bids too, and says "unopposed" only if nobody else bid.
 - The pen never turns a tenant out unless the player presses Enter. The tenant then bids for the
   vacant plots at once, and leaves town if none will do.
 - A household that's turned out isn't sure of its job. Jobs are matched again first, with its walk

@@ -7,23 +7,70 @@ pub data Bid { bidder: Tenant, amount: Int }
 
 pub data Lot { plot: Cell, bids: List<Bid> }
 
-// The losing bids run from the highest to the lowest.
-pub type Sale { pub readonly plot: Cell, pub readonly winner: Bid, pub readonly losers: List<Bid> }
+// A bid whose maker won another plot before this one was sold. `paid` is the bid that won it.
+pub data Withdrawal { bid: Bid, paid: Int }
+
+// The losing bids run from the highest to the lowest, and so do the withdrawn ones.
+pub type Sale {
+  pub readonly plot: Cell,
+  pub readonly winner: Bid,
+  pub readonly losers: List<Bid>,
+  pub readonly withdrawals: List<Withdrawal>,
+}
   claim every loser in @losers { loser.amount <= @winner.amount }
 
-// Returns none if nobody bid. Of equal bids, the one that was made first wins.
-pub fn sell(lot: Lot) -> Sale? {
-  claim (result is none) == lot.bids.is_empty()
+pub spec fn Sale.bids(self) -> [Bid] {
+  [@winner] + @losers + @withdrawals.map(withdrawal => withdrawal.bid)
+}
+
+// The bids of those who won the `earlier` sales are withdrawn. Returns none if no bid is left. Of
+// equal bids, the one that was made first wins.
+pub fn sell(lot: Lot, earlier: [Sale] = []) -> Sale? {
+  claim (result is none) == every bid in lot.bids { has_won(earlier, bid.bidder) }
 
   // No bid is lost, changed or made up.
-  claim if result is some(sale) {
-    sale.plot == lot.plot and is_permutation([sale.winner] + sale.losers, lot.bids)
+  claim if result is some(sale) { is_from(sale, lot) }
+  claim if result is some(sale) { withdraws_winners(sale, earlier) }
+
+  var ranked = copy lot.bids, standing = List<Bid>(), withdrawals = List<Withdrawal>()
+  ranked.sort_with((a, b) => a.amount > b.amount)
+  for seen, bid in ranked {
+    invariant is_permutation(
+      standing + withdrawals.map(withdrawal => withdrawal.bid),
+      ranked[..seen],
+    )
+
+    match paid_by(bid.bidder, earlier) {
+      some(paid) => withdrawals.push(Withdrawal { bid, paid })
+      none => standing.push(bid)
+    }
   }
 
-  var ranked = copy lot.bids
-  ranked.sort_with((a, b) => a.amount > b.amount)
-  if ranked.is_empty() { return none }
-  Sale { plot: lot.plot, winner: ranked[0], losers: copy ranked[1..] }
+  if standing.is_empty() { return none }
+  Sale { plot: lot.plot, winner: standing[0], losers: copy standing[1..], withdrawals }
+}
+
+// Returns none if the bidder won none of the sales.
+fn paid_by(bidder: Tenant, sales: [Sale]) -> Int? {
+  sales.first_where(sale => sale.winner.bidder.id == bidder.id)?.winner.amount
+}
+
+// A bid is withdrawn just when its maker has already won.
+spec fn withdraws_winners(sale: Sale, earlier: [Sale]) -> Bool {
+  not has_won(earlier, sale.winner.bidder)
+    and (every bid in sale.losers { not has_won(earlier, bid.bidder) })
+    and every withdrawal in sale.withdrawals {
+      any won in earlier { is_cause(won, withdrawal) }
+    }
+}
+
+spec fn has_won(sales: [Sale], bidder: Tenant) -> Bool {
+  any sale in sales { sale.winner.bidder.id == bidder.id }
+}
+
+// The withdrawn bid's maker won this sale, for the amount that's recorded.
+pub spec fn is_cause(won: Sale, withdrawal: Withdrawal) -> Bool {
+  won.winner.bidder.id == withdrawal.bid.bidder.id and won.winner.amount == withdrawal.paid
 }
 
 // Sells the lots one at a time, starting with the one that has the highest bid. Each bidder wants
@@ -45,6 +92,12 @@ pub fn sell_all(lots: [Lot]) -> List<Sale> {
 
   claim every lot in lots {
     every bid in lot.bids { is_answered(result, lot.plot, bid) }
+  }
+
+  claim every sale in result {
+    every withdrawal in sale.withdrawals {
+      any won in result { is_won_elsewhere(won, sale.plot, withdrawal) }
+    }
   }
 
   var open = copy lots, sales = List<Sale>()
@@ -73,8 +126,14 @@ pub fn sell_all(lots: [Lot]) -> List<Sale> {
       any lot in lots { is_from(sale, lot) }
     }
 
+    invariant every sale in sales {
+      every withdrawal in sale.withdrawals {
+        any won in sales { is_won_elsewhere(won, sale.plot, withdrawal) }
+      }
+    }
+
     next = most_wanted(open) else break
-    sale = sell(open[next]) else panic("the most wanted lot has a bid")
+    sale = sell(lots[next], sales) else panic("the most wanted lot has a bid")
     open = open.map(lot => still_open(lot, sale))
     sales.push(sale)
   }
@@ -83,9 +142,12 @@ pub fn sell_all(lots: [Lot]) -> List<Sale> {
 }
 
 spec fn is_from(sale: Sale, lot: Lot) -> Bool {
-  sale.plot == lot.plot
-    and lot.bids.has(sale.winner)
-    and every bid in sale.losers { lot.bids.has(bid) }
+  sale.plot == lot.plot and is_permutation(sale.bids(), lot.bids)
+}
+
+// The bid for this plot was withdrawn for another, which its maker won with a bid at least as high.
+pub spec fn is_won_elsewhere(won: Sale, plot: Cell, withdrawal: Withdrawal) -> Bool {
+  won.plot != plot and is_cause(won, withdrawal) and withdrawal.paid >= withdrawal.bid.amount
 }
 
 // Either the bidder won a plot no later than this one was sold, and with a bid at least as high, or

@@ -1,7 +1,7 @@
 // What there is to say about one cell, as lines of text.
 import extra/tui { Run, Style }
 import ./appraisal
-import ./auction { Bid, Sale }
+import ./auction { Bid, Sale, Withdrawal }
 import ./buildings { Building }
 import ./grid { Cell }
 import ./register { Tenancy }
@@ -12,12 +12,7 @@ fn heading(text: Str) -> Run { Run { text, style: Style { bold: true } } }
 
 // Returns the facts, and for a plot that has a tenant, its auction.
 pub fn summary(place: Town, cell: Cell) -> List<Run> {
-  // It ends with a line for each bid that lost the plot, in order.
-  claim if place.register.tenancies[cell] is some(held) {
-    result.size > held.sale.losers.size and every i, bid in held.sale.losers {
-      result[result.size - held.sale.losers.size + i].text == bid_line("lost", bid)
-    }
-  }
+  claim if place.register.tenancies[cell] is some(held) { ends_with_bids(result, held.sale.value) }
 
   held = place.register.tenancies[cell] else return facts(place, cell)
   facts(place, cell) + [plain("")] + auction_lines(held.sale.value, held.since)
@@ -106,18 +101,41 @@ fn commute(place: Town, home: Cell) -> Text {
   "{daily.minutes} min to {employer}"
 }
 
-// Returns a heading, the winning bid, and then a line for each bid that lost.
+// Returns a heading, and then the bids: the one that won, those that lost and those withdrawn.
 fn auction_lines(sale: Sale, year: Int) -> List<Run> {
-  claim result.size == sale.losers.size + 2
-  claim every i, bid in sale.losers { result[i + 2].text == bid_line("lost", bid) }
+  claim ends_with_bids(result, sale) and result.size == 1 + bid_rows(sale)
 
-  count = if sale.losers.is_empty() { "unopposed" } else { "{sale.losers.size + 1} bids" }
+  bids = 1 + sale.losers.size + sale.withdrawals.size
+  count = if bids == 1 { "unopposed" } else { "{bids} bids" }
   winner = Run { text: bid_line("won ", sale.winner), style: Style { color: :green } }
   var lines: List<Run> = [heading("Auction of {year}, {count}"), winner]
   for bid in sale.losers { lines.push(Run { text: bid_line("lost", bid) }) }
+  if not sale.withdrawals.is_empty() { lines.push(heading("Withdrawn, having won elsewhere")) }
+  for withdrawal in sale.withdrawals { lines.push(Run { text: withdrawal_line(withdrawal) }) }
   lines
+}
+
+// Each bid takes a row, and so does the heading of the withdrawn ones, if there are any.
+spec fn bid_rows(sale: Sale) -> Int {
+  1 + sale.losers.size + if sale.withdrawals.is_empty() { 0 } else { 1 + sale.withdrawals.size }
+}
+
+// The last rows have a line for each of the sale's bids, in order.
+spec fn ends_with_bids(lines: [Run], sale: Sale) -> Bool {
+  (won_at, withdrawn_at) = (lines.size - bid_rows(sale), lines.size - sale.withdrawals.size)
+  won_at >= 0
+    and lines[won_at].text == bid_line("won ", sale.winner)
+    and (every i, bid in sale.losers { lines[won_at + 1 + i].text == bid_line("lost", bid) })
+    and every i, withdrawal in sale.withdrawals {
+      lines[withdrawn_at + i].text == withdrawal_line(withdrawal)
+    }
 }
 
 fn bid_line(outcome: Str, bid: Bid) -> Text {
   "{outcome} {"£{bid.amount}".pad_start(4)}  {bid.bidder.name()}"
+}
+
+fn withdrawal_line(withdrawal: Withdrawal) -> Text {
+  bid = withdrawal.bid
+  "{"£{bid.amount}".pad_start(3)}  {bid.bidder.name()}, paid £{withdrawal.paid}"
 }

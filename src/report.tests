@@ -72,7 +72,7 @@ test "a household's report gives its commute, which isn't its walk from the land
     "Merchants, 6 people",
     "3 min to Drake's smithy",
     "",
-    "Auction of 1802, 8 bids",
+    "Auction of 1802, 11 bids",
     "won   £32  Chen household",
   ]
   expect texts(worth(place, home))
@@ -128,6 +128,14 @@ test "a bid's line has its whole amount, and its bidder" {
   bidder = Tenant { id: 0, profile: profile_of(:shop) }
   expect bid_line("lost", Bid { bidder, amount: 8 }) == "lost   £8  Abbot's inn"
   expect bid_line("lost", Bid { bidder, amount: 1234 }) == "lost £1234  Abbot's inn"
+}
+
+test "a withdrawn bid's line has both amounts whole, and its bidder" {
+  bidder = Tenant { id: 0, profile: profile_of(:shop) }
+  expect withdrawal_line(Withdrawal { bid: Bid { bidder, amount: 8 }, paid: 9 })
+    == " £8  Abbot's inn, paid £9"
+  expect withdrawal_line(Withdrawal { bid: Bid { bidder, amount: 123 }, paid: 1234 })
+    == "£123  Abbot's inn, paid £1234"
 }
 
 test "a report gives the year that a building changed use or emptied, and an empty one has no bids" {
