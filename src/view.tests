@@ -123,6 +123,18 @@ test "the sidebar gives the walk from the landing, if there's a route" {
   expect game.press("j").contains("No route from the landing")
 }
 
+test "a household with a road to the landing and no job says that the jobs are taken" {
+  var game = Game()
+  screen = game.press("rHHHLLLjjjdddkxxkkHHHh")
+  expect screen.contains("Doyle household") and screen.contains("All jobs within reach are taken")
+}
+
+test "a household that's cut off from every workplace has no job within reach" {
+  var game = Game()
+  screen = game.press("rHHnLlllxxhhk")
+  expect screen.contains("Yang household") and screen.contains("No job within reach")
+}
+
 test "the sidebar shows who won a plot, and who lost it" {
   var game = Game()
   screen = game.press("rHHnlllllllllj")
