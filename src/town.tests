@@ -1,3 +1,4 @@
+import ./model
 import ./report
 import ./sketch { Corner, at, jumbled, land_of, moved, register_of }
 import ./tenants { Tenant }
@@ -217,6 +218,21 @@ test "a household that's in town is never shut out of a plot that a new one can 
     }
 
     place.run_year()
+  }
+}
+
+test "a household with no job says whether it has a route to any workplace" (seed: Int) {
+  place = settled(jumbled(seed).map(line => line[..]))
+  book = place.register
+  for home in 0..cell_count {
+    if not book.has(home, :home) { continue }
+    has_route = model.walks(place.land, home).any(
+      (cell, _) => cell == place.land.landing or book.has(cell, :shop) or book.has(cell, :workshop)
+    )
+    has_job = place.survey.commutes[home] is not none
+    lines = report.summary(place, home).map(line => line.text)
+    expect lines.has("No job within reach") == not has_route
+    expect lines.has("All jobs within reach are taken") == (has_route and not has_job)
   }
 }
 
