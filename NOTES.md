@@ -34,6 +34,8 @@ None.
 - Jobs go to the households with the shortest commutes, and are matched again after every change. A
   household that moves keeps its job. If it has none, or one that's cut off from the landing, it
   bids near an open one, which needn't be the nearest. Residents get the open jobs before newcomers.
+- A household says "No job within reach" only if it has no route to the landing, a shop or a
+  workshop. Any other that has no job says "All jobs within reach are taken".
 - A household that loses its job gets no years of grace. It gives up its home the next year, and
   leaves town unless a job is open.
 - A workshop bids £1 less for each open job in town, and for every eight workshops. Jobs and

@@ -2,6 +2,7 @@
 // share no code with routes.stet and no column of the table of grounds.
 import ./grid { Cell }
 import ./land { Ground, Land }
+import ./register { Register }
 
 pub fn is_way(ground: Ground) -> Bool { ground is :road | :bridge | :footpath | :landing }
 
@@ -19,6 +20,11 @@ pub fn beside(cell: Cell) -> List<Cell> {
 pub fn walks(map: Land, origin: Cell) -> Map<Cell, Int> { times(map, origin, [:river]) }
 
 pub fn hauls(map: Land, origin: Cell) -> Map<Cell, Int> { times(map, origin, [:river, :footpath]) }
+
+pub fn can_walk_to_work(map: Land, book: Register, home: Cell) -> Bool {
+  walks(map, home)
+    .any((cell, _) => cell == map.landing or book.has(cell, :shop) or book.has(cell, :workshop))
+}
 
 // Tries every step from every cell that's been reached, until none saves any time.
 fn times(map: Land, origin: Cell, closed: [Ground]) -> Map<Cell, Int> {

@@ -96,7 +96,11 @@ fn staff(place: Town, plot: Cell) -> Run {
 }
 
 fn commute(place: Town, home: Cell) -> Text {
-  daily = place.survey.commutes[home] else return "No job within reach"
+  daily = place.survey.commutes[home] else {
+    has_route = place.survey.workplaces.any(work => work.routes.minutes(home) is not none)
+    return if has_route { "All jobs within reach are taken" } else { "No job within reach" }
+  }
+
   employer = place.register.tenant(daily.workplace)?.name() else "the landing"
   "{daily.minutes} min to {employer}"
 }

@@ -12,12 +12,13 @@ fn grown(seed: Int, years: Int) -> Town {
   place
 }
 
-// Returns the lines that should give a time, or say that there's no route.
+// Returns the lines that should give a time, or say why there's none.
 fn expected_times(place: Town, cell: Cell, walks: Map<Cell, Int>) -> List<Text> {
   map = place.land
   if map.grounds[cell] is :river | :landing { return [] }
   if place.register.has(cell, :home) {
-    work = place.survey.commutes[cell]?.workplace else return ["No job within reach"]
+    if not model.can_walk_to_work(map, place.register, cell) { return ["No job within reach"] }
+    work = place.survey.commutes[cell]?.workplace else return ["All jobs within reach are taken"]
     employer = if work == map.landing { "the landing" } else { name_on(place, work) }
     return ["{model.walks(map, cell)[work]} min to {employer}"]
   }
@@ -38,7 +39,7 @@ fn name_on(place: Town, plot: Cell) -> Text {
 fn shown_times(place: Town, cell: Cell) -> List<Text> {
   summary(place, cell)
     .map(line => line.text)
-    .filter(text => text.contains(" min ") or text.starts_with("No "))
+    .filter(text => text.contains(" min ") or text.starts_with("No ") or text.starts_with("All "))
 }
 
 data Stroke { column: u8, row: u8, work: Work }

@@ -226,9 +226,7 @@ test "a household with no job says whether it has a route to any workplace" (see
   book = place.register
   for home in 0..cell_count {
     if not book.has(home, :home) { continue }
-    has_route = model.walks(place.land, home).any(
-      (cell, _) => cell == place.land.landing or book.has(cell, :shop) or book.has(cell, :workshop)
-    )
+    has_route = model.can_walk_to_work(place.land, book, home)
     has_job = place.survey.commutes[home] is not none
     lines = report.summary(place, home).map(line => line.text)
     expect lines.has("No job within reach") == not has_route
