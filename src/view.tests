@@ -359,6 +359,12 @@ test "the legend and the news count what the town has, and what this year change
   expect changes > 0
 }
 
+test "the legend leaves out the open jobs that are cut off, and counts the rest" {
+  (keys, jobs) = each(("rHHHLLLjjjdddkxxkkHHHh", 0), ("rHHnLlllxxhhk", 16))
+  var game = Game()
+  expect game.press(keys).contains(" {jobs} jobs open")
+}
+
 test "the year's news counts the buildings that rose and emptied" {
   var game = Game()
   expect game.press("rHHn").contains("This year: 9 built, 0 changed use, 0 emptied.")
