@@ -140,7 +140,9 @@ test "jobs agree with a plain model, which fills the shortest commute first" (
   }
 
   found = Survey(map, book)
-  expect found.open_jobs() == jobs.sum()
+  expect found.workplaces.map(place => Int(place.openings)) == jobs
+  expect found.open_jobs()
+    == List.filled_by(places.size, i => if walks[0].has(places[i]) { jobs[i] } else { 0 }).sum()
   for home, commute in found.commutes {
     expect commute.map(daily => (daily.workplace, Int(daily.minutes))) == expected.get(home)
     daily = commute else continue

@@ -2,6 +2,7 @@
 import extra/tui { Frame }
 import ./grid { Cell }
 import ./land { Ground }
+import ./model
 import ./report
 import ./tenants { Use }
 
@@ -363,6 +364,31 @@ test "the legend leaves out the open jobs that are cut off, and counts the rest"
   (keys, jobs) = each(("rHHHLLLjjjdddkxxkkHHHh", 0), ("rHHnLlllxxhhk", 16))
   var game = Game()
   expect game.press(keys).contains(" {jobs} jobs open")
+}
+
+test "wherever a street is cut or narrowed, the legend counts the jobs that a newcomer can walk to" (
+  years: u8,
+  strokes: [(u8, Bool); 8],
+) {
+  var game = Game()
+  game.press("rHHH{"n".repeat(10 + years % 30)}")
+  for (west, is_mended) in strokes {
+    game.go_to(game.state.town.land.landing - 1 - west % 12)
+    screen = game.press(if is_mended { "xf" } else { "x" })
+    place = game.state.town
+    var open = 0
+    for cell, _ in model.walks(place.land, place.land.landing) {
+      jobs = if cell == place.land.landing {
+        8
+      } else {
+        place.register.tenant(cell)?.use().jobs else 0
+      }
+
+      open += jobs - place.survey.commutes.count(daily => daily?.workplace == cell)
+    }
+
+    expect screen.contains(" empty  {open.with_noun("job open", "jobs open")}")
+  }
 }
 
 test "the year's news counts the buildings that rose and emptied" {
