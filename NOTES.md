@@ -40,6 +40,7 @@ None.
   leaves town unless a job is open.
 - A workshop bids £1 less for each open job in town, and for every eight workshops. Jobs and
   workshops that are cut off from the landing don't count, and no newcomer comes for such a job.
+- The legend counts only the open jobs that the landing has a route to.
 - One workshop comes to look each year. So do up to two shops, as long as the town would still have
   eight households for each shop.
 - "Nearby" is measured along routes too: six minutes for a shop, and four for a workshop's noise and

@@ -15,7 +15,7 @@ pub fn market_of(map: Land, book: Register, found: Survey, trade: Int) -> Market
     map,
     survey: found,
     trade,
-    open_jobs: list_openings(found).size,
+    open_jobs: found.open_jobs(),
     workshops: found.workplaces.count(
       place => book.has(place.plot, :workshop) and found.is_joined(place.plot)
     ),

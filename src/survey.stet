@@ -198,5 +198,7 @@ pub fn Survey.workplace(self, plot: Cell) -> read Workplace? {
 // Returns whether the landing has a route to a cell.
 pub fn Survey.is_joined(self, cell: Cell) -> Bool { @walks.minutes(cell) is not none }
 
-// Counts every job that isn't filled, even where it's cut off.
-pub fn Survey.open_jobs(self) -> Int { @workplaces.sum(workplace => workplace.openings) }
+// Counts the jobs that aren't filled, of those that the landing has a route to.
+pub fn Survey.open_jobs(self) -> Int {
+  @workplaces.sum(place => if @is_joined(place.plot) { place.openings } else { 0 })
+}
