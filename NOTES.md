@@ -33,7 +33,9 @@ None.
 - A newcomer who wins no plot counts as neither an arrival nor a departure.
 - Jobs go to the households with the shortest commutes, and are matched again after every change. A
   household that moves keeps its job. If it has none, or one that's cut off from the landing, it
-  bids near an open one, which needn't be the nearest. Residents get the open jobs before newcomers.
+  bids near an open one, which needn't be the nearest. Residents get the open jobs before newcomers,
+  and in one round of bidding each serves one bidder. If none is left, a household keeps the job
+  that's cut off.
 - A household says "No job within reach" only if it has no route to the landing, a shop or a
   workshop. Any other that has no job says "All jobs within reach are taken".
 - A household that loses its job gets no years of grace. It gives up its home the next year, and

@@ -31,10 +31,17 @@ pub fn list_bidders(market: Market, book: Register) -> List<Bidder> {
     stands_for(result[i], entry.key, entry.value)
   }
 
-  claim every bidder in result { keeps_job(market, bidder) }
+  claim every i, bidder in result { keeps_job(market, bidder, result[..i]) }
 
   var bidders = List<Bidder>(), openings = list_openings(market.survey)
+  spec all_openings = openings
   for id, seeker in book.seekers {
+    // Each bidder so far that needed an opening took one from the end, while they lasted.
+    invariant openings.size
+      == max(all_openings.size - bidders.count(other => needs_opening(market.survey, other)), 0)
+    invariant every i, opening in openings { opening == all_openings[i] }
+    invariant every i, bidder in bidders { keeps_job(market, bidder, bidders[..i]) }
+
     tenant = Tenant { id, profile: seeker.profile }
     work = if tenant.use() is :home { job_for(seeker, market.survey, edit openings) } else { none }
     prospect = market.prospect(seeker.profile, work, seeker.former_plot)
@@ -51,14 +58,30 @@ spec fn stands_for(bidder: Bidder, id: Size, seeker: Seeker) -> Bool {
     and bidder.prospect.plot == seeker.former_plot
 }
 
-// A household that moves measures each plot from the job that it has, unless that's cut off.
-spec fn keeps_job(market: Market, bidder: Bidder) -> Bool {
-  if bidder.tenant.use() is :home
-      and bidder.prospect.plot is some(home)
-      and market.survey.commutes[home] is some(daily)
-      and market.survey.is_joined(daily.workplace) {
-    bidder.prospect.work == market.prospect(bidder.tenant.profile, daily.workplace, home).work
+// A household measures each plot from the job that it has. If it needs an opening, it takes the
+// next that no `earlier` bidder took, and keeps any old job only if none is left.
+spec fn keeps_job(market: Market, bidder: Bidder, earlier: [Bidder]) -> Bool {
+  if bidder.tenant.use() is not :home { return true }
+  openings = list_openings(market.survey)
+  left = openings.size - earlier.count(other => needs_opening(market.survey, other))
+  job = if needs_opening(market.survey, bidder) and left > 0 {
+    some(openings[left - 1])
+  } else {
+    old_job(market.survey, bidder)
   }
+
+  bidder.prospect.work == market.prospect(bidder.tenant.profile, job, bidder.prospect.plot).work
+}
+
+// It's a household with no job, or with one that's cut off from the landing.
+spec fn needs_opening(found: Survey, bidder: Bidder) -> Bool {
+  bidder.tenant.use() is :home
+    and not (old_job(found, bidder) is some(workplace)
+      and found.walks.minutes(workplace) is not none)
+}
+
+spec fn old_job(found: Survey, bidder: Bidder) -> Cell? {
+  if bidder.prospect.plot is some(home) { found.commutes[home]?.workplace } else { none }
 }
 
 // A bidder offers what a plot is worth to it, unless that's less than a field earns.

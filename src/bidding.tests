@@ -36,6 +36,21 @@ test "a household whose job is cut off keeps it if none is open, and can bid for
   expect bids_in(lines, book) == [(at(9, 0), [46])]
 }
 
+test "a household whose job is cut off uses up the last opening, and the next keeps its old job" {
+  // One job is open at the landing, and the two households beyond the gap work in the workshop.
+  lines = ["L#######.###", "HHHHHHH..HHW"]
+  var book = register_of(lines)
+  for home in [at(9, 1), at(10, 1)] { book.vacate(home) }
+  _ = book.invite(profile_of(:home))
+  (map, found) = (land_of(lines), survey_of(lines))
+  workplaces = list_bidders(market_of(map, book, found, 0), book).map(
+    bidder => found.workplaces.first_where(
+      place => bidder.prospect.work?.minutes(place.plot) == 0
+    )?.plot
+  )
+  expect workplaces == [some(at(0, 0)), some(at(11, 1)), none]
+}
+
 test "a lot takes every bid, however many there are" {
   lines = ["L#."]
   var book = register_of(lines)

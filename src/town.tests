@@ -221,6 +221,28 @@ test "a household that's in town is never shut out of a plot that a new one can 
   }
 }
 
+test "however a town is cut up, each open job serves one bidder, and residents bid first" (
+  seed: Int,
+) {
+  var place = settled(jumbled(seed).map(line => line[..]))
+  for _ in 0..2 {
+    market = next_market(place)
+    prospects = bidding.list_bidders(market, next_bidding(place)).map(each => each.prospect)
+    expect prospects.map(each => each.plot is none).is_sorted()
+    for workplace in place.survey.workplaces {
+      new_hands = prospects.count(each => {
+        job = if each.plot is some(home) { place.survey.commutes[home]?.workplace } else { none }
+        each.work?.minutes(workplace.plot) == 0 and job != workplace.plot
+      })
+
+      expect new_hands
+        == if place.survey.is_joined(workplace.plot) { workplace.openings } else { 0 }
+    }
+
+    place.run_year()
+  }
+}
+
 test "a household with no job says whether it has a route to any workplace" (seed: Int) {
   place = settled(jumbled(seed).map(line => line[..]))
   book = place.register

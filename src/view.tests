@@ -111,6 +111,12 @@ test "a decade fills a street, and the header adds up" {
   )
 }
 
+test "a town that's cut in two keeps only as many households as have a job to bid from" {
+  var game = Game()
+  screen = game.press("rHHHLLLjjjjddkkkkhhhhxxn")
+  expect screen.contains(" 1821 ") and screen.contains("Population 43 = 159 arrived - 116 left")
+}
+
 test "the pen stops at a home, and clears it only after Enter" {
   var game = Game()
   game.press("rHHdl")
