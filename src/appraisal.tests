@@ -76,6 +76,13 @@ test "a lane isn't quiet where a road passes too" {
     == [term(:means, 50), term(:commute, -4)]
 }
 
+test "a bridge spoils the river view on its own side only, and doesn't spoil a quiet lane" {
+  expect terms_of(:household(:laborer, 3), ["L-~", "..=", "..~"], at(1, 1))
+    == [term(:means, 50), term(:commute, -6), term(:quiet, 2)]
+  expect terms_of(:household(:laborer, 3), ["L-~", "..=", ".~~"], at(1, 1))
+    == [term(:means, 50), term(:commute, -6), term(:river, 2), term(:quiet, 2)]
+}
+
 test "each workshop nearby lowers what a home is worth, and only one shop raises it" {
   expect terms_of(:household(:artisan, 3), ["SSS#", "L###", "W.W#"], at(1, 2))
     == [term(:means, 54), term(:commute, -4), term(:shops, 4), term(:din, -18)]

@@ -87,6 +87,25 @@ test "a household that's cut off along with its workplace moves to be near an op
   expect place.register.tenancies.count(held => held?.tenant() == family) == 1
 }
 
+// The last two households are equally far from the landing, and the upper one gets its last job.
+const one_job_short: [Str] = ["L########H", ".HHHHHHHH."]
+
+test "a household with no job leaves the next year, though its lease still runs" {
+  var place = settled(one_job_short)
+  family = place.register.tenant(at(8, 1))
+  place.run_year()
+  expect place.register.tenancies.all(held => held?.tenant() != family)
+  expect place.register.departures == 3
+}
+
+test "a footpath's extra minute can cost a household that's turned out its job" {
+  (work, stays) = each((Work.road, true), (Work.footpath, false))
+  var place = settled(one_job_short)
+  family = place.register.tenant(at(9, 0))
+  place.lay(at(9, 0), work)
+  expect place.register.tenancies.any(held => held?.tenant() == family) == stays
+}
+
 // The homes are far enough from the bridge that it doesn't bring any workshop next door to them.
 test "a new bridge shortens commutes at once, and raises rents the next year" {
   var place = grown(["", "L########", "~~~~~~~~=", "#########", "#", "#", "#", "#"], 7)
