@@ -215,7 +215,7 @@ fn hold_auctions(edit book: Register, market: Market, year: Int) {
     (old book).tenancies[plot] is none or book.tenancies[plot] == (old book).tenancies[plot]
   }
 
-  // Each vacant field goes to its highest bidder, and keeps the bids that lost it.
+  // Each vacant field goes to its highest bidder, and keeps all of the bids for it.
   claim is_auctioned(market, old book, book, year)
 
   spec bidders = bidding.list_bidders(market, book)
@@ -243,8 +243,14 @@ fn hold_auctions(edit book: Register, market: Market, year: Int) {
     }
   }
 
-  // Each bid in a sale came from its lot, and so is an offer.
-  prove every sale in sales { has_only_offers(market, bidders, sale) }
+  // A sale has the bids of its lot, which are the offers.
+  prove every sale in sales { has_each_offer(market, bidders, sale) }
+  prove every sale in sales { sale.winner.amount >= farm_rent } by {
+    prove bidders.filter_map(bidder => bidder.offer(market, sale.plot)).has(sale.winner)
+  }
+
+  // The sale that a bid was withdrawn for has been settled too.
+  prove every sale in sales { are_withdrawals_true(old book, book, sale) }
 
   book.dismiss_seekers()
 }

@@ -42,7 +42,9 @@ spec fn are_fair_auctions(
     if before.tenancies[plot] is not none or market.map.grounds[plot] != :field {
       after.tenancies[plot] == before.tenancies[plot]
     } else {
-      (if after.tenancies[plot] is some(held) { is_won(market, bidders, held, year) })
+      (if after.tenancies[plot] is some(held) {
+        is_won(market, bidders, held, year) and are_withdrawals_true(before, after, held.sale.value)
+      })
         and every bidder in bidders {
           if bidder.offer(market, plot) is some(bid) { is_honored(after, plot, bid) }
         }
@@ -50,20 +52,28 @@ spec fn are_fair_auctions(
   }
 }
 
-// The lease is new, the rent is the winning bid, and none of the sale's bids was made up.
+// The lease is new, the rent is the winning bid, and the sale has the bids that were made.
 spec fn is_won(market: Market, bidders: [Bidder], held: Tenancy, year: Int) -> Bool {
   held.since == year
     and held.rent == held.sale.winner.amount
-    and has_only_offers(market, bidders, held.sale.value)
+    and held.rent >= farm_rent
+    and has_each_offer(market, bidders, held.sale.value)
 }
 
-spec fn has_only_offers(market: Market, bidders: [Bidder], sale: Sale) -> Bool {
-  is_offered(market, bidders, sale.plot, sale.winner)
-    and every bid in sale.losers { is_offered(market, bidders, sale.plot, bid) }
+// Each offer for the plot is there once, as won, lost or withdrawn, and no other bid is.
+spec fn has_each_offer(market: Market, bidders: [Bidder], sale: Sale) -> Bool {
+  is_permutation(sale.bids(), bidders.filter_map(bidder => bidder.offer(market, sale.plot)))
 }
 
-spec fn is_offered(market: Market, bidders: [Bidder], plot: Cell, bid: Bid) -> Bool {
-  any bidder in bidders { bidder.offer(market, plot) == some(bid) }
+// Whoever withdrew a bid now holds another of the plots that were vacant.
+spec fn are_withdrawals_true(before: Register, after: Register, sale: Sale) -> Bool {
+  every withdrawal in sale.withdrawals {
+    any other: Cell {
+      before.tenancies[other] is none
+        and after.tenancies[other] is some(held)
+        and auction.is_won_elsewhere(held.sale.value, sale.plot, withdrawal)
+    }
+  }
 }
 
 // Either the plot went for at least this much and shows this bid as a loser, or the bidder holds
