@@ -11,7 +11,7 @@ the travel times that you made.
 It fits a terminal of 80 by 24, and shows the whole valley at 114 by 28. Nothing is saved.
 
 For a first town, press `r`, then the left arrow ten times, and then `d` twice. Move onto a building
-to see who won it and who lost it, and press `2` to see the rents.
+to see who won it, who lost it and who withdrew, and press `2` to see the rents.
 
 | Key | What it does |
 |-|-|
@@ -41,10 +41,18 @@ to see who won it and who lost it, and press `2` to see the rents.
   at least as much, or its bidder won that plot or another with a bid at least as high. The winner's
   rent is its bid, no bid is made up, and only vacant fields are sold. Everyone who's looking bids
   for each vacant field what it's worth to them, unless that's less than a field earns. So a plot
-  can go for less than the bid of someone who won another, and that bid isn't shown. Which newcomers
+  can go for less than the bid of someone who won another, which is then withdrawn. Which newcomers
   come, and who wins a tie, are only tested.
-- **Every losing bid is kept and reported,** however many there are. A plot's report ends with a
-  line for each. The wording of a line, and that you can scroll to it, are only tested.
+- **Every bid is kept and reported,** however many there are. A tenant's auction has each bid that
+  was made for the plot exactly once, as won, lost or withdrawn, and no other, and it doesn't change
+  while the lease runs. A bid is withdrawn only if its maker won another plot in that round, for the
+  amount that's kept with it, which is at least as high. A plot's report ends with a line for each
+  bid. The headings, the wording and order of the lines, and that you can scroll to them, are only
+  tested.
+- **A household bids from its job.** If it has none, or one that's cut off from the landing, it takes
+  the next on the list of open jobs, and each of those serves one bidder in a round. If none is left,
+  it keeps any job that it had. Which jobs are on that list, and that residents take theirs before
+  newcomers, are only tested.
 - **Rent follows worth.** Each year, a tenant whose lease still runs stays on at exactly what the
   plot is worth to it, whether that's more or less than before. It gives the plot up, and may
   bid for another, if that's less than a field earns, if a route that it needs is gone, or if it's a
@@ -72,6 +80,10 @@ These cover the calls that return. It isn't proved that the program never panics
   path of each commute, the price of ground nearby, the traffic, and the shops' customers.
 - Against that model's times, on grown towns: each time in a report, the map's commute coloring, and
   the route that's drawn from a tenant.
+- Against that model's routes: why a household says that it has no job, and the legend's count of
+  open jobs.
+- Against a plain model of the bidding, through years and strokes of the pen: each line of every
+  tenant's auction.
 - Over decades of a large town: which newcomers come, that residents bid first, the length of
   leases, and how many tenants retire. A tenant who doesn't retire bids again.
 - On jumbled towns: that a district with no route to it changes no plot's worth, and that a resident
