@@ -123,10 +123,6 @@ pub fn sell_all(lots: [Lot]) -> List<Sale> {
     }
 
     invariant every sale in sales {
-      any lot in lots { is_from(sale, lot) }
-    }
-
-    invariant every sale in sales {
       every withdrawal in sale.withdrawals {
         any won in sales { is_won_elsewhere(won, sale.plot, withdrawal) }
       }

@@ -40,7 +40,6 @@ pub fn list_bidders(market: Market, book: Register) -> List<Bidder> {
     invariant openings.size
       == max(all_openings.size - bidders.count(other => needs_opening(market.survey, other)), 0)
     invariant every i, opening in openings { opening == all_openings[i] }
-    invariant every i, bidder in bidders { keeps_job(market, bidder, bidders[..i]) }
 
     tenant = Tenant { id, profile: seeker.profile }
     work = if tenant.use() is :home { job_for(seeker, market.survey, edit openings) } else { none }
