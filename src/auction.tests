@@ -24,7 +24,7 @@ test "a winner drops out, and the next plot goes to the highest of those who are
 }
 
 // Each row has the bids of five bidders for one plot.
-test "every bid is in its plot's sale, unless its bidder had already won a plot" (
+test "every bid is in its plot's sale, and is withdrawn if its bidder had already won a plot" (
   amounts: [[u8?; 5]; 4],
 ) {
   var lots = List<Lot>()
@@ -44,5 +44,9 @@ test "every bid is in its plot's sale, unless its bidder had already won a plot"
     standing = lot.bids.filter(made => sales[..turn].all(sale => sale.winner.bidder != made.bidder))
     shown: List<Bid> = if sales.get(turn) is some(sale) { [sale.winner] + sale.losers } else { [] }
     expect shown == standing.sorted_by(made => -made.amount)
+
+    sale = sales.get(turn) else continue
+    expect sale.withdrawals.map(withdrawal => withdrawal.bid)
+      == lot.bids.filter(made => not standing.has(made)).sorted_by(made => -made.amount)
   }
 }
