@@ -69,7 +69,7 @@ spec fn has_won(sales: [Sale], bidder: Tenant) -> Bool {
 }
 
 // The withdrawn bid's maker won this sale, for the amount that's recorded.
-pub spec fn is_cause(won: Sale, withdrawal: Withdrawal) -> Bool {
+spec fn is_cause(won: Sale, withdrawal: Withdrawal) -> Bool {
   won.winner.bidder.id == withdrawal.bid.bidder.id and won.winner.amount == withdrawal.paid
 }
 
