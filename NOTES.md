@@ -15,6 +15,10 @@ None.
 6. I lay only roads, bridges and footpaths, and nobody else changes them. Buildings stand only on
    fields.
 7. The same seed and keys grow the same town.
+8. The twin is exactly the town that I'd have had without the chosen works, whenever I chose them and
+   whatever I looked at before.
+9. Looking and comparing never change my town.
+10. Rules 1 to 5 hold in the twin too.
 
 ## Other rules that a player would notice
 - Ways cost nothing, and can be taken up again. The valley is 40 cells by 24.
@@ -64,5 +68,40 @@ None.
 - At the end of a bridge, the pen goes on as a road or a footpath, whichever was last chosen.
 - Putting a pen down pauses the years, and they wait while a dialog is open.
 - `q` asks first, once a way has been laid or a year has run. Ctrl-C doesn't ask.
-- The player's "latest works" are all that she laid or took up in the last year in which she did any.
-  The change in rent since then counts a plot with no tenant as earning £8.
+
+### The twin
+- A stroke is a use of the pen that changed a cell's ground in the player's town. A year's works are
+  all of its strokes, even if they undo each other. Any stroke chooses the latest works, and `[` and
+  `]` stop at the ends.
+- The twin gets every other stroke, with the same pen, cell, year and order. There a stroke follows
+  the pen's rules for the twin's ground. If it changes that, it turns out any tenant. Otherwise it
+  does nothing. Past the end of a bridge, a stroke's pen is the road or footpath that it went on as.
+- `t` lifts the pen, and leaves the cursor, the coloring and the clock alone. `w`, `[` and `]` leave
+  the pen as it is.
+- While the twin is shown, the bottom line says "Without the works of 1820". `r`, `b`, `f` and `x`
+  only say "Press t to return to your town.", so they don't pause the years. Enter still inspects,
+  and `q` still asks about her own town.
+- With no works yet, `t`, `w`, `[` and `]` only say "No works to compare yet.", so `t` doesn't lift
+  the pen, and colorings 6 and 7 measure nothing.
+- In her own town, `[` and `]` say which works are chosen. What a key says takes the place of the
+  news until the next key, or for three seconds if the years are running.
+
+### Comparing
+- Coloring 6 is her rent minus the twin's. A cell with no tenant counts as £8, and one with none in
+  either town isn't measured.
+- Coloring 7 is the twin's time on foot from the landing minus hers, for ways and plots alike. A cell
+  with a route only in her town is "opened", and only in the twin "cut off". One with neither isn't
+  measured.
+- Both measure the same whichever town is shown. What they don't measure is drawn faintly, as it is
+  in the town shown.
+- In `w`, the mean commute is over households with jobs, and the rents are over all tenants. Means
+  have one decimal, with halves rounded up. A difference is between the two figures as shown, and has
+  a sign unless it's 0 or 0.0. A mean of nothing is "none", and so is its difference.
+- `w` or Esc closes that dialog, and so do Enter and `q`, as they do the help and the inspector.
+
+### The screen
+- The cursor's column and row, from 1 at the top left, are at the right of the header.
+- In colorings 2 to 7 a cell is three columns wide and not two, so that its number has a space before
+  it. A number over 99 is drawn as `++`, and one under -9 as `--`. The legend gives it whole.
+- A cropped map has an arrow in the middle of each side that has more. It takes the place of one
+  cell, but never the cursor's.
