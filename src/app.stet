@@ -1,5 +1,6 @@
 // What the player is looking at and doing. This module knows nothing about the screen or the keys.
 import ./grid { Cell, Direction }
+import ./history { Event, Twin }
 import ./land { Land, Refusal, Work }
 import ./lenses { Baseline, Lens }
 import ./tenants { Tenant }
@@ -18,6 +19,7 @@ pub type Dialog = inspection | help | quit
 
 pub type App {
   pub readonly town: Town,
+  pub readonly twin: Twin? = none,  // without the chosen works, once there are any
   pub readonly baseline: Baseline,
   pub readonly cursor: Cell,
   // While it's down, each cell that the cursor enters is worked on.
@@ -27,6 +29,7 @@ pub type App {
   pub lens: Lens? = none,  // With none, the map is colored by use.
   pub dialog: Dialog? = none,
   bank_pen: Work = :road,  // what the pen goes back to at the end of a bridge
+  events: List<Event> = [],
 }
   // Only a pen that's down changes the ways.
   claim every method except [toggle_pen] {
@@ -84,13 +87,26 @@ pub fn App.clear_plot(edit self) {
 
 fn App.lay_here(edit self) {
   work = @pen else return
-  before = Baseline(@town)
+  before = copy @town
   @town.lay(@cursor, work) catch refusal {
     if refusal is not :no_change { panic("any other refusal is an obstacle") }
     return
   }
 
-  if @baseline.year < before.year { @baseline = before }
+  if @baseline.year < before.year { @baseline = Baseline(before) }
+
+  // Until a year's first stroke her town is its own twin, so there's no need to grow one.
+  year = before.year
+  if @events.last() is not some(:stroke(_, _, _)) {
+    @twin = Twin { works_year: year, town: before }
+  }
+
+  @events.push(:stroke(year, @cursor, work))
+  @choose_works(year)
+}
+
+fn App.choose_works(edit self, year: Int) {
+  if @twin?.works_year != year { @twin = Twin(@town.seed, @events, year) }
 }
 
 pub fn App.toggle_running(edit self) {
@@ -102,7 +118,11 @@ pub fn App.run_years(edit self, count: Size) {
   claim @town.land == (old @town).land
 
   @pen = none
-  for _ in 0..count { @town.run_year() }
+  for _ in 0..count {
+    @town.run_year()
+    if edit @twin is some(twin) { twin.town.run_year() }
+    @events.push(:new_year)
+  }
 }
 
 // Returns what the lens shows for a cell.

@@ -1,0 +1,93 @@
+// Plays drawn games, and compares both towns with a plain model that's written from NOTES.md.
+import random
+
+type Action = walk(Direction) | pen(Work) | enter | year
+
+// Games stay near the landing, so that one year's works often cross another's.
+fn App.act(edit self, action: Action) {
+  match action {
+    :walk(direction) => if is_near(@town.land.landing, grid.neighbor(@cursor, direction)) {
+      @move(direction, 1)
+    }
+    :pen(work) => @toggle_pen(work)
+    :enter => @clear_plot()
+    :year => @run_years(1)
+  }
+}
+
+fn is_near(landing: Cell, cell: Cell?) -> Bool {
+  cell is some(there)
+    and (grid.column_of(there) - grid.column_of(landing)).abs() <= 4
+    and (grid.row_of(there) - grid.row_of(landing)).abs() <= 1
+}
+
+// Returns a dozen short runs of a pen, with up to two years between them.
+fn drawn_game(seed: Int) -> List<Action> {
+  var rng = random.new(seed), actions = List<Action>()
+  pens = [Work.road, :road, :footpath, :bridge, :removal]
+  for _ in 0..12 {
+    actions.push(:pen(pens[rng.below(pens.size)]))
+    direction = Direction.all[rng.below(4)]
+    for _ in 0..rng.between(1, 4) {
+      actions.push(:walk(direction))
+      if rng.chance(0.5) { actions.push(:enter) }
+    }
+
+    for _ in 0..rng.below(3) { actions.push(:year) }
+  }
+
+  actions
+}
+
+data Stroke { year: Int, cell: Cell, work: Work }
+
+// The model finds a stroke by watching the ground, and not from the app's own record.
+fn stroke_between(before: Town, after: Town) -> Stroke? {
+  for cell, ground in after.land.grounds {
+    if ground == before.land.grounds[cell] { continue }
+    work = Work.from_name(ground.name) else :removal
+    return Stroke { year: after.year, cell, work }
+  }
+
+  none
+}
+
+fn grown(seed: Int, strokes: [Stroke], until: Int) -> Town {
+  var place = Town(seed, Land(seed))
+  loop {
+    for stroke in strokes {
+      if stroke.year == place.year {
+        place.lay(stroke.cell, stroke.work) catch _ {}
+      }
+    }
+
+    if place.year == until { return place }
+    place.run_year()
+  }
+}
+
+test "whatever she does, her town has every stroke, and the twin all but the chosen ones" (
+  seed: u16,
+) {
+  var state = App.new(seed), strokes = List<Stroke>(), chosen: Int? = none
+  for action in drawn_game(seed) {
+    (before, was_chosen) = (copy state.town, chosen)
+    state.act(action)
+    if stroke_between(before, state.town) is some(stroke) {
+      strokes.push(stroke)
+      chosen = stroke.year
+    }
+
+    expect state.twin?.works_year == chosen
+    if chosen != was_chosen or action is :year { check_twin(state, strokes) }
+  }
+
+  check_twin(state, strokes)
+  expect state.town == grown(seed, strokes, state.town.year)
+}
+
+fn check_twin(state: App, strokes: [Stroke]) {
+  twin = state.twin else return
+  others = strokes.filter(stroke => stroke.year != twin.works_year)
+  expect twin.town == grown(state.town.seed, others, state.town.year)
+}
