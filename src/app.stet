@@ -17,9 +17,13 @@ pub table Speed | year_length: Duration | faster: Speed | slower: Speed {
 
 pub type Dialog = inspection | help | quit
 
+// What a key has to say, when the screen wouldn't show it otherwise.
+pub type Notice = no_works | not_her_town
+
 pub type App {
   pub readonly town: Town,
   pub readonly twin: Twin? = none,  // without the chosen works, once there are any
+  pub readonly is_twin_shown: Bool = false,
   pub readonly baseline: Baseline,
   pub readonly cursor: Cell,
   // While it's down, each cell that the cursor enters is worked on.
@@ -28,6 +32,7 @@ pub type App {
   pub speed: Speed = :normal,
   pub lens: Lens? = none,  // With none, the map is colored by use.
   pub dialog: Dialog? = none,
+  pub notice: Notice? = none,
   bank_pen: Work = :road,  // what the pen goes back to at the end of a bridge
   events: List<Event> = [],
 }
@@ -59,6 +64,11 @@ pub fn App.move(edit self, direction: Direction, steps: Int) {
 
 // Puts this pen down, or lifts it if it's down already.
 pub fn App.toggle_pen(edit self, work: Work) {
+  if @is_twin_shown {
+    @notice = :not_her_town
+    return
+  }
+
   @pen = if @pen == work { none } else { work }
   @is_running = false  // or houses would spring up in front of the pen
   if work is :road | :footpath { @bank_pen = work }
@@ -109,6 +119,22 @@ fn App.choose_works(edit self, year: Int) {
   if @twin?.works_year != year { @twin = Twin(@town.seed, @events, year) }
 }
 
+// Returns the year of the chosen works, or else tells the player that there are none.
+fn App.ask_for_works(edit self) -> Int? {
+  if @twin is none { @notice = :no_works }
+  @twin?.works_year
+}
+
+pub fn App.switch_towns(edit self) {
+  if @ask_for_works() is none { return }
+  @pen = none
+  @is_twin_shown = not @is_twin_shown
+}
+
+pub fn App.shown_town(self) -> read Town {
+  if @is_twin_shown and @twin is some(twin) { twin.town } else { @town }
+}
+
 pub fn App.toggle_running(edit self) {
   @pen = none
   @is_running = not @is_running
@@ -126,7 +152,7 @@ pub fn App.run_years(edit self, count: Size) {
 }
 
 // Returns what the lens shows for a cell.
-pub fn App.measure(self, cell: Cell) -> Int? { @lens?.measure(@town, @baseline, cell) }
+pub fn App.measure(self, cell: Cell) -> Int? { @lens?.measure(@shown_town(), @baseline, cell) }
 
 pub fn App.next_lens(edit self) {
   @lens = Lens.all.get(if @lens is some(lens) { Int(lens) + 1 } else { 0 })

@@ -18,10 +18,10 @@ pub fn show(edit state: App) {
 fn inspection(edit state: App) {
   ui.dialog("inspection", "Inspect", width: :fixed(70), height: :percent(90), () => {
     ui.row(height: :fill, gap: 2, () => {
-      lines = report.summary(state.town, state.cursor)
+      lines = report.summary(state.shown_town(), state.cursor)
       ui.scroll_list("summary", lines.size, at => ui.label(lines[at].text, style: lines[at].style))
       ui.column(width: :fixed(26), () => {
-        for line in report.worth(state.town, state.cursor) {
+        for line in report.worth(state.shown_town(), state.cursor) {
           ui.label(line.text, style: line.style)
         }
       })

@@ -13,7 +13,7 @@ const cursor_style = Style { color: :rgb(255, 255, 255), background: :rgb(0, 0, 
 pub fn draw(edit frame: Frame, state: App) {
   left = first_visible(grid.column_of(state.cursor), frame.columns / tile_width, grid.columns)
   top = first_visible(grid.row_of(state.cursor), frame.rows, grid.rows)
-  route = route_from(state.town, state.cursor)
+  route = route_from(state.shown_town(), state.cursor)
   for cell in 0..grid.cell_count {
     var shown = tile_at(state, cell)
     if state.lens is none and route.has(cell) { shown.style = route_style }
@@ -32,7 +32,8 @@ expect first_visible(3, 20, 40) == 0 and first_visible(25, 20, 40) == 15
 expect first_visible(39, 20, 40) == 20 and first_visible(39, 90, 40) == 0
 
 fn tile_at(state: App, cell: Cell) -> Tile {
-  lens = state.lens else return plain_tile(state.town, cell)
+  place = state.shown_town()
+  lens = state.lens else return plain_tile(place, cell)
   if state.measure(cell) is some(value) {
     // The numbers have no space between them, so every other one is bold.
     var shown = lens.tile(value)
@@ -40,9 +41,9 @@ fn tile_at(state: App, cell: Cell) -> Tile {
     return shown
   }
 
-  ground = state.town.land.grounds[cell]
-  is_bare = ground is :field | :river and state.town.buildings[cell] is none
-  tiles.faded(if is_bare { "  " } else { plain_tile(state.town, cell).text }, ground.is_wet)
+  ground = place.land.grounds[cell]
+  is_bare = ground is :field | :river and place.buildings[cell] is none
+  tiles.faded(if is_bare { "  " } else { plain_tile(place, cell).text }, ground.is_wet)
 }
 
 fn plain_tile(place: Town, cell: Cell) -> Tile {

@@ -8,7 +8,7 @@ pub const width = 34
 
 pub fn show(state: App) {
   ui.with_size((_, rows) => {
-    var lines = report.summary(state.town, state.cursor)
+    var lines = report.summary(state.shown_town(), state.cursor)
     if lines.size > rows and rows > 0 {
       hidden = lines.size - rows + 1
       lines.truncate(rows - 1)

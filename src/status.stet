@@ -20,8 +20,10 @@ const keys: [(Str, Str)] = [
   ("q", "quit"),
 ]
 
+const twin_keys: [(Str, Str)] = [("t", "your town"), ("?", "help"), ("q", "quit")]
+
 pub fn header(state: App) {
-  place = state.town
+  place = state.shown_town()
   book = place.register
   clock = if state.is_running { "▶ {state.speed.name}" } else { "paused" }
   ui.styled_text(
@@ -44,14 +46,15 @@ pub fn legend(state: App) {
     runs.append(lens.legend().map(run_of))
     if state.measure(state.cursor) is some(value) { runs.push(Run { text: "  here: {value}" }) }
   } else {
+    place = state.shown_town()
     for use in Use.all {
-      count = state.town.register.count(use).with_noun(use.name, "{use.name}s")
+      count = place.register.count(use).with_noun(use.name, "{use.name}s")
       runs.extend([run_of(tiles.use_tile(use, 2)), Run { text: " {count}  " }])
     }
 
-    empty = state.town.buildings.count(building => building?.empty_since is not none)
+    empty = place.buildings.count(building => building?.empty_since is not none)
     runs.extend([run_of(tiles.empty_tile()), Run { text: " {empty} empty  " }])
-    runs.push(Run { text: state.town.survey.open_jobs().with_noun("job open", "jobs open") })
+    runs.push(Run { text: place.survey.open_jobs().with_noun("job open", "jobs open") })
   }
 
   ui.styled_text(runs, wraps: false)
@@ -59,9 +62,15 @@ pub fn legend(state: App) {
 
 fn run_of(shown: Tile) -> Run { Run { text: shown.text, style: shown.style } }
 
-pub fn key_line() {
+// The twin has no use for the pens, so its banner takes their place.
+pub fn key_line(state: App) {
   var runs = List<Run>()
-  for (key, action) in keys {
+  if state.is_twin_shown and state.twin is some(twin) {
+    style = Style { color: :magenta, bold: true, reverse: true }
+    runs.push(Run { text: " Without the works of {twin.works_year} ", style })
+  }
+
+  for (key, action) in if state.is_twin_shown { twin_keys } else { keys } {
     if not runs.is_empty() { runs.push(Run { text: "  " }) }
     runs.push(Run { text: key, style: Style { color: :cyan, bold: true } })
     runs.push(Run { text: " {action}" })
@@ -70,8 +79,16 @@ pub fn key_line() {
   ui.styled_text(runs, wraps: false)
 }
 
-// Says what the pen is doing, what to try next, or else what the year has brought.
+// Answers the last key, or says what the pen is doing, what to try next or what the year has
+// brought.
 pub fn hint(state: App) -> Text {
+  if state.notice is some(notice) {
+    return match notice {
+      :no_works => "No works to compare yet."
+      :not_her_town => "Press t to return to your town."
+    }
+  }
+
   if state.obstacle() is some(obstacle) {
     return match obstacle {
       :occupied(tenant) =>
@@ -82,12 +99,12 @@ pub fn hint(state: App) -> Text {
   }
 
   if state.pen is some(work) { return "Move to {verb(work)}. Esc lifts the pen." }
-  if not state.has_laid_ways() {
+  if not state.is_twin_shown and not state.has_laid_ways() {
     return "Press r, and lay a road from the landing with the arrow keys."
   }
 
   if state.town.year == town.first_year { return "Press Space to let the years run." }
-  news(state.town)
+  news(state.shown_town())
 }
 
 fn news(place: Town) -> Text {

@@ -24,15 +24,17 @@ table Move | direction: Direction | arrow: Key | letter: Char | capital: Char {
 // This runs again after every key or timer, so it changes the state only inside a handler, such as
 // `if ui.is_pressed(…)`.
 pub fn show(edit state: App) {
+  clear_old_notice(edit state)
   status.header(state)
   map_and_sidebar(state)
   status.legend(state)
   ui.label(status.hint(state), style: Style { color: :yellow })
-  status.key_line()
+  status.key_line(state)
   cursor_keys(edit state)
   pen_keys(edit state)
   time_keys(edit state)
   lens_keys(edit state)
+  twin_keys(edit state)
   if ui.is_pressed(:char('q')) {
     if state.has_town_to_lose() { state.dialog = :quit } else { ui.quit() }
   }
@@ -40,6 +42,18 @@ pub fn show(edit state: App) {
   if ui.is_pressed(:char('?')) { state.dialog = :help }
   if ui.is_pressed(:char('i')) { state.dialog = :inspection }
   dialogs.show(edit state)
+}
+
+// A notice lasts until the next key, but doesn't hide the news for long while the years run.
+fn clear_old_notice(edit state: App) {
+  ui.intercept_keys(_ => {
+    state.notice = none
+    false
+  })
+
+  if state.notice is not none and state.is_running and ui.after("notice", 3s) {
+    state.notice = none
+  }
 }
 
 // The map gives up columns to the sidebar, but never more than half of the screen.
@@ -102,4 +116,8 @@ fn lens_keys(edit state: App) {
   for at, lens in Lens.all {
     if ui.is_pressed(:char(Char(u8('2' + at)))) { state.lens = lens }
   }
+}
+
+fn twin_keys(edit state: App) {
+  if ui.is_pressed(:char('t')) { state.switch_towns() }
 }

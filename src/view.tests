@@ -445,7 +445,7 @@ test "q quits at once only if the same seed would give the game back" (choices: 
 }
 
 test "any keys can be pressed on a screen of any size" (choices: [u8; 30], columns: u8, rows: u8) {
-  keys = "hjklhjklHJKLrbfx\r\x1b nd+-c123456i?".char_list()
+  keys = "hjklhjklHJKLrbfx\r\x1b nd+-c123456i?t".char_list()
   var game = Game((columns, rows % 40))
   game.press("rHn")
   for choice in choices {
@@ -453,4 +453,96 @@ test "any keys can be pressed on a screen of any size" (choices: [u8; 30], colum
     book = game.state.town.register
     expect game.state.town.population() == book.arrivals - book.departures
   }
+}
+
+// A road west in 1800, and a bridge and a road east in 1820. It's then 1830.
+const two_works = "rHHHLLLddbLLLd"
+
+// Counts from 1 at the top left, as the player does.
+fn at(column: Int, row: Int) -> Cell {
+  grid.cell_at(column - 1, row - 1) else panic("it's off the map")
+}
+
+test "t switches to the town without the latest works, and leaves the cursor where it was" {
+  var game = Game()
+  game.press(two_works)
+  hers = game.go_to(at(20, 14))
+  expect hers.contains("Joshi's butchery") and hers.contains("Rent £115,") and hers.contains("═")
+  expect not hers.contains("Without the works")
+
+  twin = game.press("t")
+  expect twin.contains("Without the works of 1820") and not twin.contains("═")
+  expect twin.contains("Population 94 = 171 arrived - 77 left")
+  expect twin.contains("Sato household") and twin.contains("Rent £21,")
+  expect twin.contains("Auction of 1825, 50 bids")
+  expect game.press("t") == hers
+}
+
+test "the years run in both towns, whichever is shown" {
+  var game = Game()
+  twin = game.press("{two_works}trn")
+  expect twin.contains("Without the works of 1820")
+  expect twin.contains("Population 99 = 177 arrived - 78 left")
+  expect game.press("t").contains("Population 190 = 283 arrived - 93 left")
+}
+
+test "but for its banner, the twin looks just like a game that never had those works" {
+  var game = Game(), other = Game()
+  game.press("{two_works}t")
+  other.press("rHHHLLLddd")
+  for cell in [at(20, 14), at(15, 12), at(10, 13), at(22, 13), at(25, 12)] {
+    game.go_to(cell)
+    other.go_to(cell)
+    for key in "23451iin".chars {
+      (twin, plain) = (game.press("{key}"), other.press("{key}"))
+      expect twin.lines()[..29] == plain.lines()[..29]
+      expect twin.lines()[29].contains("Without the works of 1820")
+    }
+  }
+}
+
+test "in the twin, a pen key only says how to return, and doesn't stop the clock" {
+  var game = Game((80, 24))
+  game.press("{two_works}t ")
+  before = copy game.state
+  expect game.press(each("r", "b", "f", "x")).contains("Press t to return to your town.")
+  expect not game.press("hjj").contains("Press t")
+  expect game.state.town == before.town and game.state.twin == before.twin
+  expect game.state.is_running
+}
+
+test "t lifts the pen" {
+  var game = Game()
+  game.press("rhthth")
+  expect [game.ground(-1), game.ground(-2), game.ground(-3)] == [:road, :field, :field]
+}
+
+test "the twin has its own news, even if she has taken up every way" {
+  var game = Game()
+  expect game.press("rhnx{escape}").contains("Press r")
+  expect game.press("t").contains("This year: ")
+}
+
+test "q asks about her town, even if the twin is an empty valley" {
+  var game = Game()
+  expect game.press("rhtq").contains("Quit?")
+}
+
+test "with no works yet, the keys that compare only say so" {
+  var game = Game((80, 24))
+
+  // A pen that lays nothing makes no works.
+  before = game.press(each("d", "dr", "drl"))
+  after = game.press("t")
+  expect after.lines()[22].trim() == "No works to compare yet."
+  expect after.lines()[..22] == before.lines()[..22] and game.press("1") == before
+}
+
+test "a notice gives way to the news while the years run" {
+  var game = Game()
+  game.press("rHt r")
+  expect game.wait(1s).contains("Press t to return")
+  expect game.wait(3s).contains("This year: ")
+  expect game.press("r").contains("Press t to return")
+  expect game.wait(4s).contains("This year: ")
 }
