@@ -18,7 +18,9 @@ pub table Speed | year_length: Duration | faster: Speed | slower: Speed {
 pub type Dialog = inspection | help | quit
 
 // What a key has to say, when the screen wouldn't show it otherwise.
-pub type Notice = no_works | not_her_town
+pub type Notice = no_works | not_her_town | chosen(year: Int)
+
+pub type Toward = earlier | later
 
 pub type App {
   pub readonly town: Town,
@@ -123,6 +125,19 @@ fn App.choose_works(edit self, year: Int) {
 fn App.ask_for_works(edit self) -> Int? {
   if @twin is none { @notice = :no_works }
   @twin?.works_year
+}
+
+// Chooses the nearest year that has works, and stops at the ends.
+pub fn App.step_works(edit self, toward: Toward) {
+  chosen = @ask_for_works() else return
+  years = history.stroke_years(@events)
+  next = match toward {
+    :earlier => years.last_where(year => year < chosen) else chosen
+    :later => years.first_where(year => year > chosen) else chosen
+  }
+
+  @choose_works(next)
+  if not @is_twin_shown { @notice = :chosen(next) }
 }
 
 pub fn App.switch_towns(edit self) {

@@ -1,7 +1,7 @@
 // Plays drawn games, and compares both towns with a plain model that's written from NOTES.md.
 import random
 
-type Action = walk(Direction) | pen(Work) | enter | year
+type Action = walk(Direction) | pen(Work) | enter | year | step(Toward) | switch
 
 // Games stay near the landing, so that one year's works often cross another's.
 fn App.act(edit self, action: Action) {
@@ -12,6 +12,8 @@ fn App.act(edit self, action: Action) {
     :pen(work) => @toggle_pen(work)
     :enter => @clear_plot()
     :year => @run_years(1)
+    :step(toward) => @step_works(toward)
+    :switch => @switch_towns()
   }
 }
 
@@ -21,7 +23,8 @@ fn is_near(landing: Cell, cell: Cell?) -> Bool {
     and (grid.row_of(there) - grid.row_of(landing)).abs() <= 1
 }
 
-// Returns a dozen short runs of a pen, with up to two years between them.
+// Returns a dozen short runs of a pen, with up to two years between them. She often chooses other
+// works, even with the pen down, and sometimes spends the years looking at the twin.
 fn drawn_game(seed: Int) -> List<Action> {
   var rng = random.new(seed), actions = List<Action>()
   pens = [Work.road, :road, :footpath, :bridge, :removal]
@@ -31,9 +34,18 @@ fn drawn_game(seed: Int) -> List<Action> {
     for _ in 0..rng.between(1, 4) {
       actions.push(:walk(direction))
       if rng.chance(0.5) { actions.push(:enter) }
+      while rng.chance(0.4) {
+        actions.push(:step(if rng.chance(0.7) { :earlier } else { :later }))
+      }
+    }
+
+    visits_twin = rng.chance(0.3)
+    if visits_twin {
+      actions.extend([:switch, :pen(:road), :walk(direction), :enter])
     }
 
     for _ in 0..rng.below(3) { actions.push(:year) }
+    if visits_twin { actions.push(:switch) }
   }
 
   actions
@@ -72,7 +84,10 @@ test "whatever she does, her town has every stroke, and the twin all but the cho
   var state = App.new(seed), strokes = List<Stroke>(), chosen: Int? = none
   for action in drawn_game(seed) {
     (before, was_chosen) = (copy state.town, chosen)
+    is_looking = action is :step(_) | :switch or (state.is_twin_shown and action is not :year)
     state.act(action)
+    if is_looking { expect state.town == before }
+    if action is :step(toward) and chosen is some(year) { chosen = stepped(strokes, year, toward) }
     if stroke_between(before, state.town) is some(stroke) {
       strokes.push(stroke)
       chosen = stroke.year
@@ -84,6 +99,12 @@ test "whatever she does, her town has every stroke, and the twin all but the cho
 
   check_twin(state, strokes)
   expect state.town == grown(seed, strokes, state.town.year)
+}
+
+fn stepped(strokes: [Stroke], chosen: Int, toward: Toward) -> Int {
+  years = Set.of(strokes.map(stroke => stroke.year)).keys()
+  at = years.find(chosen) else panic("that year has no works")
+  years.get(if toward is :earlier { at - 1 } else { at + 1 }) else chosen
 }
 
 fn check_twin(state: App, strokes: [Stroke]) {

@@ -7,6 +7,11 @@ import ./town { Town }
 // its strokes.
 pub type Event = stroke(year: Int, cell: Cell, work: Work) | new_year
 
+// Returns the year of each stroke.
+pub fn stroke_years(events: [Event]) -> List<Int> {
+  events.filter_map(event => if event is :stroke(year, _, _) { year } else { none })
+}
+
 // The town that she'd have had without the works of `works_year`.
 pub data Twin { works_year: Int, town: Town }
 

@@ -20,7 +20,7 @@ const keys: [(Str, Str)] = [
   ("q", "quit"),
 ]
 
-const twin_keys: [(Str, Str)] = [("t", "your town"), ("?", "help"), ("q", "quit")]
+const twin_keys: [(Str, Str)] = [("t", "your town"), ("[ ]", "year"), ("?", "help"), ("q", "quit")]
 
 pub fn header(state: App) {
   place = state.shown_town()
@@ -86,6 +86,7 @@ pub fn hint(state: App) -> Text {
     return match notice {
       :no_works => "No works to compare yet."
       :not_her_town => "Press t to return to your town."
+      :chosen(year) => "The works of {year} are chosen. Press t to see the town without them."
     }
   }
 

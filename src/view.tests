@@ -445,7 +445,7 @@ test "q quits at once only if the same seed would give the game back" (choices: 
 }
 
 test "any keys can be pressed on a screen of any size" (choices: [u8; 30], columns: u8, rows: u8) {
-  keys = "hjklhjklHJKLrbfx\r\x1b nd+-c123456i?t".char_list()
+  keys = "hjklhjklHJKLrbfx\r\x1b nd+-c123456i?t[]".char_list()
   var game = Game((columns, rows % 40))
   game.press("rHn")
   for choice in choices {
@@ -533,7 +533,7 @@ test "with no works yet, the keys that compare only say so" {
 
   // A pen that lays nothing makes no works.
   before = game.press(each("d", "dr", "drl"))
-  after = game.press("t")
+  after = game.press(each("t", "[", "]"))
   expect after.lines()[22].trim() == "No works to compare yet."
   expect after.lines()[..22] == before.lines()[..22] and game.press("1") == before
 }
@@ -545,4 +545,48 @@ test "a notice gives way to the news while the years run" {
   expect game.wait(3s).contains("This year: ")
   expect game.press("r").contains("Press t to return")
   expect game.wait(4s).contains("This year: ")
+}
+
+test "[ and ] go through the years that have works, and any stroke chooses the latest" {
+  (keys, year) = each(
+    ("[", 1800),
+    ("[[", 1800),
+    ("]", 1820),
+    ("[]]", 1820),
+    ("[n", 1800),
+    ("[r", 1800),  // There's a road here already, so that's no stroke.
+    ("[KKr", 1830),
+    ("KKr[", 1820),
+    ("KKr[[]", 1820),
+    ("KKr[[k", 1830),
+    ("KKrx[]", 1830),
+  )
+  var game = Game()
+  expect game.press("{two_works}{keys}t").contains("Without the works of {year}")
+}
+
+test "[ says which works it chose, in either town" {
+  var game = Game((80, 24))
+  expect game.press("{two_works}[").contains("The works of 1800 are chosen.")
+  twin = game.press("]t[")
+  expect twin.contains("Without the works of 1800") and twin.contains("Population 98 ")
+  expect twin.contains("This year: ") and twin.contains("q quit")
+}
+
+test "the twin without the first works is the town of the later ones alone" {
+  var game = Game(), other = Game()
+  game.press("{two_works}[")
+  other.press("ddbLLLd")
+  expect game.state.twin?.town == some(other.state.town)
+}
+
+test "in the twin, a later stroke follows the rules for the twin's ground and turns its tenant out" {
+  var game = Game()
+  expect game.press("rHHHdLLxddtk").contains("Ives's butchery")
+  expect game.press("jtf\rkkn[").contains("Population 34 ")
+  twin = game.press("t")
+  expect twin.contains(" 1831 ") and twin.contains("Without the works of 1810")
+  expect twin.contains("Population 112 = 190 arrived - 78 left")
+  expect game.go_to(at(15, 13)).contains(" Road") and game.press("t").contains(" Footpath")
+  expect game.press("tk").contains(" Footpath")
 }
