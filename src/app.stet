@@ -15,7 +15,7 @@ pub table Speed | year_length: Duration | faster: Speed | slower: Speed {
   fast          | 150ms                 | :fast         | :normal
 }
 
-pub type Dialog = inspection | help | quit
+pub type Dialog = inspection | comparison | help | quit
 
 // What a key has to say, when the screen wouldn't show it otherwise.
 pub type Notice = no_works | not_her_town | chosen(year: Int)
@@ -144,6 +144,10 @@ pub fn App.switch_towns(edit self) {
   if @ask_for_works() is none { return }
   @pen = none
   @is_twin_shown = not @is_twin_shown
+}
+
+pub fn App.open_comparison(edit self) {
+  if @ask_for_works() is not none { @dialog = :comparison }
 }
 
 pub fn App.shown_town(self) -> read Town {

@@ -2,6 +2,7 @@
 import extra/term_ui as ui
 import extra/tui { Key, Style }
 import ./app { App }
+import ./comparison { Row }
 import ./report
 
 const muted = Style { dim: true }
@@ -10,6 +11,7 @@ pub fn show(edit state: App) {
   open = state.dialog else return
   match open {
     :inspection => inspection(edit state)
+    :comparison => what_works_did(edit state)
     :help => help(edit state)
     :quit => confirm_quit(edit state)
   }
@@ -30,6 +32,34 @@ fn inspection(edit state: App) {
     ui.label("↑↓ scroll  Esc close", style: muted)
     close_on_key(edit state, 'i')
   })
+}
+
+const comparison_note = """
+  Commutes are in minutes, and rents in £ a year.
+  Works also change who happens to come, so small
+  differences are partly luck.
+  """
+
+fn what_works_did(edit state: App) {
+  twin = state.twin else panic("this dialog opens only if there are works")
+  (year, rows) = (twin.works_year, comparison.rows(state.town, twin.town))
+  ui.dialog("comparison", "What the works of {year} did", width: :fixed(52), () => {
+    heading = Row { label: "", hers: "With", twin: "Without", difference: "Difference" }
+    ui.label(in_columns(heading), style: Style { bold: true })
+    for row in rows { ui.label(in_columns(row)) }
+    ui.label("")
+    ui.text(comparison_note)
+    ui.label("")
+    ui.label("w or Esc close", style: muted)
+    close_on_key(edit state, 'w')
+  })
+}
+
+fn in_columns(row: Row) -> Text {
+  row.label.pad_end(16)
+    + row.hers.pad_start(9)
+    + row.twin.pad_start(10)
+    + row.difference.pad_start(13)
 }
 
 const help_text = """

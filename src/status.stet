@@ -20,7 +20,13 @@ const keys: [(Str, Str)] = [
   ("q", "quit"),
 ]
 
-const twin_keys: [(Str, Str)] = [("t", "your town"), ("[ ]", "year"), ("?", "help"), ("q", "quit")]
+const twin_keys: [(Str, Str)] = [
+  ("t", "your town"),
+  ("[ ]", "year"),
+  ("w", "compare"),
+  ("?", "help"),
+  ("q", "quit"),
+]
 
 pub fn header(state: App) {
   place = state.shown_town()
@@ -52,8 +58,7 @@ pub fn legend(state: App) {
       runs.extend([run_of(tiles.use_tile(use, 2)), Run { text: " {count}  " }])
     }
 
-    empty = place.buildings.count(building => building?.empty_since is not none)
-    runs.extend([run_of(tiles.empty_tile()), Run { text: " {empty} empty  " }])
+    runs.extend([run_of(tiles.empty_tile()), Run { text: " {place.empty_buildings()} empty  " }])
     runs.push(Run { text: place.survey.open_jobs().with_noun("job open", "jobs open") })
   }
 

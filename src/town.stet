@@ -60,6 +60,10 @@ pub fn Town.population(self) -> Int {
   @register.population()
 }
 
+pub fn Town.empty_buildings(self) -> Size {
+  @buildings.count(building => building?.empty_since is not none)
+}
+
 pub fn Town.trade(self) -> Int { trade.level(@seed, @year - first_year) }
 
 // Returns what a plot is worth to its tenant as things stand, with the reasons.

@@ -120,6 +120,7 @@ fn lens_keys(edit state: App) {
 
 fn twin_keys(edit state: App) {
   if ui.is_pressed(:char('t')) { state.switch_towns() }
+  if ui.is_pressed(:char('w')) { state.open_comparison() }
   if ui.is_pressed(:char('[')) { state.step_works(:earlier) }
   if ui.is_pressed(:char(']')) { state.step_works(:later) }
 }

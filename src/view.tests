@@ -283,7 +283,7 @@ test "Enter inspects a plot too, while the pen is lifted" {
 
 test "the years wait while a dialog is open, and its keys don't reach the town" {
   var game = Game()
-  game.press("rh {each("i", "?", "q")}")
+  game.press("rh {each("i", "?", "q", "w")}")
   land = copy game.state.town.land
   expect game.wait(5s).contains(" 1800 ")
   expect game.press("drh").contains(" 1800 ") and game.state.town.land == land
@@ -445,7 +445,7 @@ test "q quits at once only if the same seed would give the game back" (choices: 
 }
 
 test "any keys can be pressed on a screen of any size" (choices: [u8; 30], columns: u8, rows: u8) {
-  keys = "hjklhjklHJKLrbfx\r\x1b nd+-c123456i?t[]".char_list()
+  keys = "hjklhjklHJKLrbfx\r\x1b nd+-c123456i?t[]w".char_list()
   var game = Game((columns, rows % 40))
   game.press("rHn")
   for choice in choices {
@@ -533,7 +533,7 @@ test "with no works yet, the keys that compare only say so" {
 
   // A pen that lays nothing makes no works.
   before = game.press(each("d", "dr", "drl"))
-  after = game.press(each("t", "[", "]"))
+  after = game.press(each("t", "w", "[", "]"))
   expect after.lines()[22].trim() == "No works to compare yet."
   expect after.lines()[..22] == before.lines()[..22] and game.press("1") == before
 }
@@ -589,4 +589,66 @@ test "in the twin, a later stroke follows the rules for the twin's ground and tu
   expect twin.contains("Population 112 = 190 arrived - 78 left")
   expect game.go_to(at(15, 13)).contains(" Road") and game.press("t").contains(" Footpath")
   expect game.press("tk").contains(" Footpath")
+}
+
+// Returns the heading and the eight rows of the comparison, without their padding.
+fn table_shown(screen: Str) -> List<Text> {
+  lines =
+    screen.lines().filter_map(line => (try line.split_text("│").get(1)).words().list().join(" "))
+  copy lines[..9]
+}
+
+// Returns one of the comparison's three columns of figures.
+fn column_shown(screen: Str, column: Int) -> Text {
+  table_shown(screen)[1..].map(line => copy line.words().list().last_items(3)[column]).join(" ")
+}
+
+test "w sets the two towns' figures side by side, whichever is shown" {
+  var game = Game((80, 24))
+  screen = game.press("{two_works}{each("", "t", "[]]")}w")
+  expect screen.contains("What the works of 1820 did") and screen.contains("partly luck.")
+  expect table_shown(screen) == [
+    "With Without Difference",
+    "Population 184 94 +90",
+    "Homes 46 24 +22",
+    "Shops 6 3 +3",
+    "Workshops 6 5 +1",
+    "Empty buildings 0 0 0",
+    "Mean commute 10.4 8.0 +2.4",
+    "Mean rent 34.4 35.2 -0.8",
+    "Total rent 1997 1126 +871",
+  ]
+  expect not game.press(each("w", escape)).contains("What the works")
+}
+
+test "w compares with the works that are chosen" {
+  var game = Game((80, 24))
+  screen = game.press("{two_works}{each("[", "[[")}w")
+  expect screen.contains("What the works of 1800 did")
+  expect column_shown(screen, 1) == "98 26 0 2 0 6.3 34.6 969"
+}
+
+// One cell of road in 1820, which is cut off from the rest.
+const useless_road = "rHHHddKKrd"
+
+// A short cut by footpath in 1801.
+const short_cut = "rHHKLnfjjjj"
+
+test "a useless road makes no difference to any figure" {
+  var game = Game((80, 24))
+  expect column_shown(game.press("{useless_road}w"), 2) == "0 0 0 0 0 0.0 0.0 0"
+}
+
+test "this year's works haven't changed the population yet" {
+  var game = Game((80, 24))
+  expect table_shown(game.press("{short_cut}w"))[1] == "Population 36 36 0"
+}
+
+test "before anyone has come, the means are none and the rest is 0" {
+  var game = Game((80, 24))
+  screen = game.press("rHHw")
+  expect screen.contains("What the works of 1800 did")
+  for column in 0..3 {
+    expect column_shown(screen, column) == "0 0 0 0 0 none none 0"
+  }
 }
