@@ -2,7 +2,7 @@
 import ./grid { Cell, Direction }
 import ./history { Event, Twin }
 import ./land { Land, Refusal, Work }
-import ./lenses { Baseline, Lens }
+import ./lenses { Lens }
 import ./tenants { Tenant }
 import ./town { Town }
 
@@ -26,7 +26,6 @@ pub type App {
   pub readonly town: Town,
   pub readonly twin: Twin? = none,  // without the chosen works, once there are any
   pub readonly is_twin_shown: Bool = false,
-  pub readonly baseline: Baseline,
   pub readonly cursor: Cell,
   // While it's down, each cell that the cursor enters is worked on.
   pub readonly pen: Work? = none,
@@ -50,7 +49,7 @@ pub type App {
 
 pub fn App.new(seed: Int) -> App {
   start = Town(seed, Land(seed))
-  App { cursor: start.land.landing, baseline: Baseline(start), town: start }
+  App { cursor: start.land.landing, town: start }
 }
 
 // The cursor stops at the edge of the map, and at an obstacle to the pen.
@@ -104,8 +103,6 @@ fn App.lay_here(edit self) {
     if refusal is not :no_change { panic("any other refusal is an obstacle") }
     return
   }
-
-  if @baseline.year < before.year { @baseline = Baseline(before) }
 
   // Until a year's first stroke her town is its own twin, so there's no need to grow one.
   year = before.year
@@ -171,7 +168,7 @@ pub fn App.run_years(edit self, count: Size) {
 }
 
 // Returns what the lens shows for a cell.
-pub fn App.measure(self, cell: Cell) -> Int? { @lens?.measure(@shown_town(), @baseline, cell) }
+pub fn App.measure(self, cell: Cell) -> Int? { @lens?.measure(@shown_town(), @town, @twin, cell) }
 
 pub fn App.next_lens(edit self) {
   @lens = Lens.all.get(if @lens is some(lens) { Int(lens) + 1 } else { 0 })

@@ -2,33 +2,21 @@
 import extra/tui { Color }
 import ./appraisal { farm_rent }
 import ./grid { Cell }
+import ./history { Twin }
 import ./tiles { Tile }
 import ./town { Town }
 
 // `steps` are where the second and later colors begin. They're fixed, so that a color means the
-// same in every year.
-pub table Lens | title: Str              | steps: [Int; 5]      | ramp: Ramp {
-  rent         | "Rent, £ a year"        | [15, 25, 35, 45, 60] | :heat
-  commute      | "Commute, minutes"      | [4, 7, 11, 16, 22]   | :sea
-  age          | "Age, years"            | [5, 10, 20, 35, 60]  | :patina
-  traffic      | "Commuters on each way" | [1, 5, 12, 25, 50]   | :heat
-  change       | "Change in rent"        | [-9, -2, 3, 10, 20]  | :loss_and_gain
+// same in every year. A lens that `compares` measures her town against the twin.
+pub table Lens | title: Str              | compares: Bool | steps: [Int; 5]      | ramp: Ramp {
+  rent         | "Rent, £ a year"        | false          | [15, 25, 35, 45, 60] | :heat
+  commute      | "Commute, minutes"      | false          | [4, 7, 11, 16, 22]   | :sea
+  age          | "Age, years"            | false          | [5, 10, 20, 35, 60]  | :patina
+  traffic      | "Commuters on each way" | false          | [1, 5, 12, 25, 50]   | :heat
+  rent_added   | "Rent added by works"   | true           | [-9, -2, 3, 10, 20]  | :loss_and_gain
 }
 
 pub type Ramp = heat | sea | patina | loss_and_gain
-
-// The rents just before the player's latest works, which are all that she laid in one year.
-pub type Baseline { pub readonly year: Int, rents: List<Int?> }
-
-pub fn Baseline.new(place: Town) -> Baseline {
-  Baseline { year: place.year, rents: place.register.tenancies.map(held => held?.rent) }
-}
-
-// A plot with no tenant counts as a field, but one that has had none then or now isn't measured.
-fn Baseline.change(self, place: Town, cell: Cell) -> Int? {
-  (before, now) = (@rents[cell], place.register.tenancies[cell]?.rent)
-  if before is none and now is none { none } else { (now else farm_rent) - (before else farm_rent) }
-}
 
 table colors(ramp: Ramp) -> [(u8, u8, u8); 6] {
   :heat          => [(70, 30, 110), (125, 40, 125), (180, 55, 110), (230, 95, 80), (250, 165, 70), (250, 235, 130)]
@@ -38,13 +26,21 @@ table colors(ramp: Ramp) -> [(u8, u8, u8); 6] {
 }
 
 // Returns none where there's nothing to measure.
-pub fn Lens.measure(self, place: Town, baseline: Baseline, cell: Cell) -> Int? {
+pub fn Lens.measure(self, shown: Town, hers: Town, twin: Twin?, cell: Cell) -> Int? {
   match self {
-    :rent => place.register.tenancies[cell]?.rent
-    :commute => place.survey.commutes[cell]?.minutes
-    :age => place.year - try place.buildings[cell]?.built
-    :traffic => if place.land.grounds[cell].is_way { place.survey.traffic[cell] } else { none }
-    :change => baseline.change(place, cell)
+    :rent => shown.register.tenancies[cell]?.rent
+    :commute => shown.survey.commutes[cell]?.minutes
+    :age => shown.year - try shown.buildings[cell]?.built
+    :traffic => if shown.land.grounds[cell].is_way { shown.survey.traffic[cell] } else { none }
+    :rent_added => rent_added(hers, (try twin).town, cell)
+  }
+}
+
+// A plot with no tenant counts as a field, but one that has none in either town isn't measured.
+fn rent_added(hers: Town, twin: Town, cell: Cell) -> Int? {
+  match (hers.register.tenancies[cell]?.rent, twin.register.tenancies[cell]?.rent) {
+    (none, none) => none
+    (her_rent, twin_rent) => (her_rent else farm_rent) - (twin_rent else farm_rent)
   }
 }
 

@@ -47,8 +47,8 @@ pub fn header(state: App) {
 pub fn legend(state: App) {
   var runs = List<Run>()
   if state.lens is some(lens) {
-    since = if lens is :change { " since {state.baseline.year}" } else { "" }
-    runs.push(Run { text: "{lens.title}{since} ", style: Style { bold: true } })
+    year = if lens.compares and state.twin is some(twin) { " of {twin.works_year}" } else { "" }
+    runs.push(Run { text: "{lens.title}{year} ", style: Style { bold: true } })
     runs.append(lens.legend().map(run_of))
     if state.measure(state.cursor) is some(value) { runs.push(Run { text: "  here: {value}" }) }
   } else {

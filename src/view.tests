@@ -312,19 +312,19 @@ test "the map can be colored by rent, commute, age and traffic" {
   expect game.press("1").contains("homes")
 }
 
-test "the last lens compares rents with those before the latest works" {
-  var game = Game()
-  expect game.press("rHHnn6").contains("Change in rent since 1800")
-  before = copy game.state.town.register.tenancies
+test "coloring 6 compares rents with those of a game that never had the latest works" {
+  var game = Game(), other = Game()
+  expect game.press("rHHnn6").contains("Rent added by works of 1800")
 
   // A pen that lays nothing isn't a work.
-  expect game.press("rlr").contains("since 1800")
-  expect game.press("rHnnn").contains("since 1802")
+  expect game.press("rlr").contains("works of 1800")
+  expect game.press("rHnnn").contains("works of 1802")
+  other.press("rHHnnnnn")
   for plot, now in game.state.town.register.tenancies {
-    expected = match (before[plot]?.rent, now?.rent) {
-      (some(was), some(rent)) => some(rent - was)
+    expected = match (other.state.town.register.tenancies[plot]?.rent, now?.rent) {
+      (some(without), some(rent)) => some(rent - without)
       (none, some(rent)) => some(rent - 8)
-      (some(was), none) => some(8 - was)
+      (some(without), none) => some(8 - without)
       (none, none) => none
     }
 
@@ -651,4 +651,34 @@ test "before anyone has come, the means are none and the rest is 0" {
   for column in 0..3 {
     expect column_shown(screen, column) == "0 0 0 0 0 none none 0"
   }
+}
+
+// Moves to a cell, and returns what the legend gives for it.
+fn Game.reading_at(edit self, column: Int, row: Int) -> Text? {
+  screen = @go_to(at(column, row))
+  (try screen.cut_text("here: ").1).lines()[0].trim()
+}
+
+test "coloring 6 is her rent minus the twin's, whichever town is shown" {
+  var game = Game((80, 24))
+  expect game.press("{two_works}6{each("", "t")}").contains("Rent added by works of 1820")
+  expect game.reading_at(20, 14) == "94" and game.reading_at(15, 12) == "-24"
+  expect game.reading_at(23, 12) == "46" and game.reading_at(7, 14) == "0"
+  expect game.reading_at(10, 13) is none
+}
+
+fn Game.readings(self) -> List<Int> {
+  List.filled_by(grid.cell_count, cell => cell).filter_map(cell => @state.measure(cell))
+}
+
+test "a useless road adds nothing to any rent" {
+  var game = Game()
+  game.press("{useless_road}6")
+  expect game.readings() == List.filled(32, 0)
+}
+
+test "with no works yet, a coloring that compares measures nothing" {
+  var game = Game()
+  expect not game.press("d6").contains("works of")
+  expect game.state.town.population() > 0 and game.readings().is_empty()
 }
