@@ -2,7 +2,7 @@
 import ./grid { Cell, Direction }
 import ./history { Event, Twin }
 import ./land { Land, Refusal, Work }
-import ./lenses { Lens }
+import ./lenses { Lens, Reading }
 import ./tenants { Tenant }
 import ./town { Town }
 
@@ -168,7 +168,9 @@ pub fn App.run_years(edit self, count: Size) {
 }
 
 // Returns what the lens shows for a cell.
-pub fn App.measure(self, cell: Cell) -> Int? { @lens?.measure(@shown_town(), @town, @twin, cell) }
+pub fn App.measure(self, cell: Cell) -> Reading? {
+  @lens?.measure(@shown_town(), @town, @twin, cell)
+}
 
 pub fn App.next_lens(edit self) {
   @lens = Lens.all.get(if @lens is some(lens) { Int(lens) + 1 } else { 0 })

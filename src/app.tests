@@ -1,5 +1,6 @@
 // Plays drawn games, and compares both towns with a plain model that's written from NOTES.md.
 import random
+import ./model
 
 type Action = walk(Direction) | pen(Work) | enter | year | step(Toward) | switch
 
@@ -111,4 +112,25 @@ fn check_twin(state: App, strokes: [Stroke]) {
   twin = state.twin else return
   others = strokes.filter(stroke => stroke.year != twin.works_year)
   expect twin.town == grown(state.town.seed, others, state.town.year)
+}
+
+test "the minutes saved are the model's, whichever works are chosen and town is shown" (seed: u16) {
+  var state = App.new(seed)
+  for action in drawn_game(seed) { state.act(action) }
+  state.lens = :minutes_saved
+  hers = model.walks(state.town.land, state.town.land.landing)
+  for toward in [Toward.later, :earlier, :earlier, :earlier] {
+    state.step_works(toward)
+    state.switch_towns()
+    twin = state.twin else return
+    without = model.walks(twin.town.land, twin.town.land.landing)
+    for cell in 0..grid.cell_count {
+      expect match state.measure(cell) {
+        some(:number(saved)) => saved == without[cell] - hers[cell]
+        some(:marked(:opened)) => hers.has(cell) and not without.has(cell)
+        some(:marked(:cut_off)) => without.has(cell) and not hers.has(cell)
+        none => not hers.has(cell) and not without.has(cell)
+      }
+    }
+  }
 }

@@ -8,12 +8,28 @@ import ./town { Town }
 
 // `steps` are where the second and later colors begin. They're fixed, so that a color means the
 // same in every year. A lens that `compares` measures her town against the twin.
-pub table Lens | title: Str              | compares: Bool | steps: [Int; 5]      | ramp: Ramp {
-  rent         | "Rent, £ a year"        | false          | [15, 25, 35, 45, 60] | :heat
-  commute      | "Commute, minutes"      | false          | [4, 7, 11, 16, 22]   | :sea
-  age          | "Age, years"            | false          | [5, 10, 20, 35, 60]  | :patina
-  traffic      | "Commuters on each way" | false          | [1, 5, 12, 25, 50]   | :heat
-  rent_added   | "Rent added by works"   | true           | [-9, -2, 3, 10, 20]  | :loss_and_gain
+pub table Lens  | title: Str               | compares: Bool | steps: [Int; 5]      | ramp: Ramp {
+  rent          | "Rent, £ a year"         | false          | [15, 25, 35, 45, 60] | :heat
+  commute       | "Commute, minutes"       | false          | [4, 7, 11, 16, 22]   | :sea
+  age           | "Age, years"             | false          | [5, 10, 20, 35, 60]  | :patina
+  traffic       | "Commuters on each way"  | false          | [1, 5, 12, 25, 50]   | :heat
+  rent_added    | "Rent added by works"    | true           | [-9, -2, 3, 10, 20]  | :loss_and_gain
+  minutes_saved | "Minutes saved by works" | true           | [-4, 0, 1, 4, 10]    | :loss_and_gain
+}
+
+// A cell that has a route in only one of the towns gets a mark in place of a number.
+pub table Mark | label: Str | symbol: Str | meaning: Str                  | color: Color {
+  opened       | "opened"   | "**"        | "a route only with the works" | :rgb(120, 215, 130)
+  cut_off      | "cut off"  | "XX"        | "a route only without them"   | :rgb(235, 130, 225)
+}
+
+pub type Reading = number(Int) | marked(Mark)
+
+pub fn Reading.describe(self) -> Text {
+  match self {
+    :number(value) => "{value}"
+    :marked(mark) => mark.label
+  }
 }
 
 pub type Ramp = heat | sea | patina | loss_and_gain
@@ -26,14 +42,17 @@ table colors(ramp: Ramp) -> [(u8, u8, u8); 6] {
 }
 
 // Returns none where there's nothing to measure.
-pub fn Lens.measure(self, shown: Town, hers: Town, twin: Twin?, cell: Cell) -> Int? {
-  match self {
+pub fn Lens.measure(self, shown: Town, hers: Town, twin: Twin?, cell: Cell) -> Reading? {
+  value: Int? = match self {
     :rent => shown.register.tenancies[cell]?.rent
     :commute => shown.survey.commutes[cell]?.minutes
     :age => shown.year - try shown.buildings[cell]?.built
     :traffic => if shown.land.grounds[cell].is_way { shown.survey.traffic[cell] } else { none }
     :rent_added => rent_added(hers, (try twin).town, cell)
+    :minutes_saved => return minutes_saved(hers, (try twin).town, cell)
   }
+
+  :number(try value)
 }
 
 // A plot with no tenant counts as a field, but one that has none in either town isn't measured.
@@ -44,10 +63,24 @@ fn rent_added(hers: Town, twin: Town, cell: Cell) -> Int? {
   }
 }
 
-// The tile has the number on it too, so the map can be read without color.
-pub fn Lens.tile(self, value: Int) -> Tile {
-  @swatch(@steps.count(step => value >= step), digits(value))
+fn minutes_saved(hers: Town, twin: Town, cell: Cell) -> Reading? {
+  match (hers.survey.walks.minutes(cell), twin.survey.walks.minutes(cell)) {
+    (some(her_walk), some(twin_walk)) => :number(twin_walk - her_walk)
+    (some(_), none) => :marked(:opened)
+    (none, some(_)) => :marked(:cut_off)
+    (none, none) => none
+  }
 }
+
+// The tile has the number or the mark on it too, so the map can be read without color.
+pub fn Lens.tile(self, reading: Reading) -> Tile {
+  match reading {
+    :number(value) => @swatch(@steps.count(step => value >= step), digits(value))
+    :marked(mark) => mark.tile()
+  }
+}
+
+pub fn Mark.tile(self) -> Tile { tiles.tile(@symbol, :rgb(0, 0, 0), @color) }
 
 fn Lens.swatch(self, band: Size, text: Str) -> Tile {
   (red, green, blue) = colors(@ramp)[band]
@@ -64,7 +97,12 @@ fn digits(value: Int) -> Text {
 pub fn Lens.legend(self) -> List<Tile> {
   var swatches: List<Tile> = [@swatch(0, " <{@steps[0]} ")]
   for at, step in @steps {
-    label = if @steps.get(at + 1) is some(next) { " {step}…{next - 1} " } else { " {step}+ " }
+    label = match @steps.get(at + 1) {
+      none => " {step}+ "
+      some(next) if next == step + 1 => " {step} "
+      some(next) => " {step}…{next - 1} "
+    }
+
     swatches.push(@swatch(at + 1, label))
   }
 
@@ -73,7 +111,7 @@ pub fn Lens.legend(self) -> List<Tile> {
 
 test "a tile has its number, and the color that the legend gives it" {
   legend = Lens.rent.legend()
-  expect Lens.rent.tile(9) == Tile { text: " 9", style: legend[0].style }
-  expect Lens.rent.tile(15) == Tile { text: "15", style: legend[1].style }
-  expect Lens.rent.tile(100) == Tile { text: "++", style: legend[5].style }
+  expect Lens.rent.tile(:number(9)) == Tile { text: " 9", style: legend[0].style }
+  expect Lens.rent.tile(:number(15)) == Tile { text: "15", style: legend[1].style }
+  expect Lens.rent.tile(:number(100)) == Tile { text: "++", style: legend[5].style }
 }

@@ -42,7 +42,7 @@ fn plain_measure(place: Town, lens: Lens, cell: Cell) -> Int? {
     } else {
       none
     }
-    :rent_added => panic("view.tests checks that one")
+    :rent_added | :minutes_saved => panic("view.tests and app.tests check those")
   }
 }
 

@@ -3,6 +3,7 @@ import extra/term_ui as ui
 import extra/tui { Run, Style }
 import ./app { App }
 import ./land { Work }
+import ./lenses { Mark }
 import ./tenants { Use }
 import ./tiles { Tile }
 import ./town { Town }
@@ -50,7 +51,9 @@ pub fn legend(state: App) {
     year = if lens.compares and state.twin is some(twin) { " of {twin.works_year}" } else { "" }
     runs.push(Run { text: "{lens.title}{year} ", style: Style { bold: true } })
     runs.append(lens.legend().map(run_of))
-    if state.measure(state.cursor) is some(value) { runs.push(Run { text: "  here: {value}" }) }
+    if state.measure(state.cursor) is some(reading) {
+      runs.push(Run { text: "  here: {reading.describe()}" })
+    }
   } else {
     place = state.shown_town()
     for use in Use.all {
@@ -60,6 +63,16 @@ pub fn legend(state: App) {
 
     runs.extend([run_of(tiles.empty_tile()), Run { text: " {place.empty_buildings()} empty  " }])
     runs.push(Run { text: place.survey.open_jobs().with_noun("job open", "jobs open") })
+  }
+
+  ui.styled_text(runs, wraps: false)
+  if state.lens == :minutes_saved { explain_marks() }
+}
+
+fn explain_marks() {
+  var runs = List<Run>()
+  for mark in Mark.all {
+    runs.extend([run_of(mark.tile()), Run { text: " {mark.label}: {mark.meaning}  " }])
   }
 
   ui.styled_text(runs, wraps: false)

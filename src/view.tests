@@ -2,6 +2,7 @@
 import extra/tui { Frame }
 import ./grid { Cell }
 import ./land { Ground }
+import ./lenses { Reading }
 import ./model
 import ./report
 import ./tenants { Use }
@@ -328,7 +329,7 @@ test "coloring 6 compares rents with those of a game that never had the latest w
       (none, none) => none
     }
 
-    expect game.state.measure(plot) == expected
+    expect game.state.measure(plot) == expected.map(pounds => Reading.number(pounds))
   }
 }
 
@@ -338,7 +339,7 @@ test "the latest works are all that was laid in one year, even if it turned some
   (home, before) = (game.state.cursor + grid.columns, copy game.state.town.register.tenancies)
   rent = before[home]?.rent else panic("it's vacant")
   game.press("rj\rj6")
-  expect game.ground(-5, 2) == :road and game.state.measure(home) == 8 - rent
+  expect game.ground(-5, 2) == :road and game.state.measure(home) == :number(8 - rent)
 }
 
 test "the legend and the news count what the town has, and what this year changed" {
@@ -445,7 +446,7 @@ test "q quits at once only if the same seed would give the game back" (choices: 
 }
 
 test "any keys can be pressed on a screen of any size" (choices: [u8; 30], columns: u8, rows: u8) {
-  keys = "hjklhjklHJKLrbfx\r\x1b nd+-c123456i?t[]w".char_list()
+  keys = "hjklhjklHJKLrbfx\r\x1b nd+-c1234567i?t[]w".char_list()
   var game = Game((columns, rows % 40))
   game.press("rHn")
   for choice in choices {
@@ -667,18 +668,39 @@ test "coloring 6 is her rent minus the twin's, whichever town is shown" {
   expect game.reading_at(10, 13) is none
 }
 
-fn Game.readings(self) -> List<Int> {
+fn Game.readings(self) -> List<Reading> {
   List.filled_by(grid.cell_count, cell => cell).filter_map(cell => @state.measure(cell))
 }
 
 test "a useless road adds nothing to any rent" {
   var game = Game()
   game.press("{useless_road}6")
-  expect game.readings() == List.filled(32, 0)
+  expect game.readings() == List.filled(32, Reading.number(0))
 }
 
 test "with no works yet, a coloring that compares measures nothing" {
   var game = Game()
-  expect not game.press("d6").contains("works of")
+  expect not game.press(each("d6", "d7")).contains("works of")
   expect game.state.town.population() > 0 and game.readings().is_empty()
+}
+
+test "coloring 7 is the minutes saved from the landing, whichever town is shown" {
+  var game = Game((80, 24))
+  expect game.press("{short_cut}7{each("", "t")}").contains("Minutes saved by works of 1801")
+  expect game.reading_at(15, 8) == "6" and game.reading_at(12, 8) == "0"
+  expect game.reading_at(15, 12) == "-1" and game.reading_at(1, 1) is none
+  expect game.reading_at(14, 10) == "opened" and ui.highlighted_text(game.frame()).contains("**")
+}
+
+test "coloring 7 marks what the works cut off, and its legend explains both marks" {
+  var game = Game((80, 24))
+  screen = game.press("rHHHdLLxdd7{each("", "t")}")
+  expect screen.contains("** opened: a route only with the works")
+  expect screen.contains("XX cut off: a route only without them")
+  expect game.reading_at(10, 13) == "cut off" and ui.highlighted_text(game.frame()).contains("XX")
+}
+
+test "c goes from coloring 6 to 7, and then back to use" {
+  var game = Game()
+  expect game.press("6c").contains("Minutes saved") and game.press("c").contains("0 homes")
 }
