@@ -2,6 +2,7 @@
 import extra/term_ui as ui
 import extra/tui { Run, Style }
 import ./app { App }
+import ./grid
 import ./land { Work }
 import ./lenses { Mark }
 import ./tenants { Use }
@@ -33,16 +34,17 @@ pub fn header(state: App) {
   place = state.shown_town()
   book = place.register
   clock = if state.is_running { "▶ {state.speed.name}" } else { "paused" }
-  ui.styled_text(
-    [
-      Run { text: " {place.year} ", style: Style { reverse: true, bold: true } },
-      Run { text: " {clock.pad_end(8)} ", style: Style { color: :cyan } },
-      Run { text: "Population {place.population()}", style: Style { bold: true } },
-      Run { text: " = {book.arrivals} arrived - {book.departures} left" },
-      Run { text: "  Trade {trade.describe(place.trade())}" },
-    ],
-    wraps: false,
-  )
+  runs: List<Run> = [
+    Run { text: " {place.year} ", style: Style { reverse: true, bold: true } },
+    Run { text: " {clock.pad_end(8)} ", style: Style { color: :cyan } },
+    Run { text: "Population {place.population()}", style: Style { bold: true } },
+    Run { text: " = {book.arrivals} arrived - {book.departures} left" },
+    Run { text: "  Trade {trade.describe(place.trade())}" },
+  ]
+  ui.row(gap: 1, () => {
+    ui.styled_text(runs, wraps: false, width: :fill)
+    ui.label("{grid.column_of(state.cursor) + 1},{grid.row_of(state.cursor) + 1}")
+  })
 }
 
 pub fn legend(state: App) {

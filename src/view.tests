@@ -704,3 +704,16 @@ test "c goes from coloring 6 to 7, and then back to use" {
   var game = Game()
   expect game.press("6c").contains("Minutes saved") and game.press("c").contains("0 homes")
 }
+
+test "the header always ends with the cursor's column and row" {
+  var game = Game(each((80, 24), (50, 24)))
+  for (keys, place) in [
+    ("", "20,13"),
+    ("rh", "19,13"),
+    ("t7HHHHKKK", "1,1"),
+    ("LLLLLLLLJJJJJ", "40,24"),
+    (each("i", "w"), "40,24"),
+  ] {
+    expect game.press(keys).lines()[0].ends_with(" {place}")
+  }
+}
