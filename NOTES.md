@@ -101,7 +101,7 @@ None.
 
 ### The screen
 - The cursor's column and row, from 1 at the top left, are at the right of the header.
-- In colorings 2 to 7 a cell is three columns wide and not two, so that its number has a space before
+- In colorings 2 to 7 a cell is three columns wide and not two, so that its number has a space after
   it. A number over 99 is drawn as `++`, and one under -9 as `--`. The legend gives it whole.
 - A cropped map has an arrow in the middle of each side that has more. It takes the place of one
   cell, but never the cursor's.

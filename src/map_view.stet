@@ -10,15 +10,23 @@ const route_style = Style { color: :rgb(0, 40, 40), background: :rgb(90, 225, 21
 // This is in reverse video, so that it shows on a terminal with no colors.
 const cursor_style = Style { color: :rgb(255, 255, 255), background: :rgb(0, 0, 0), reverse: true }
 
+// Under a lens, each cell has a column more than its tile, which sets the numbers apart.
+pub fn cell_width(state: App) -> Int {
+  if state.lens is none { tile_width } else { tile_width + 1 }
+}
+
 pub fn draw(edit frame: Frame, state: App) {
-  left = first_visible(grid.column_of(state.cursor), frame.columns / tile_width, grid.columns)
+  place = state.shown_town()
+  width = cell_width(state)
+  left = first_visible(grid.column_of(state.cursor), frame.columns / width, grid.columns)
   top = first_visible(grid.row_of(state.cursor), frame.rows, grid.rows)
-  route = route_from(state.shown_town(), state.cursor)
+  route = route_from(place, state.cursor)
   for cell in 0..grid.cell_count {
     var shown = tile_at(state, cell)
+    if width > tile_width { shown.widen() }
     if state.lens is none and route.has(cell) { shown.style = route_style }
     if cell == state.cursor { shown.style = cursor_style }
-    column = (grid.column_of(cell) - left) * tile_width
+    column = (grid.column_of(cell) - left) * width
     frame.put(column, grid.row_of(cell) - top, shown.text, shown.style)
   }
 }
@@ -34,13 +42,7 @@ expect first_visible(39, 20, 40) == 20 and first_visible(39, 90, 40) == 0
 fn tile_at(state: App, cell: Cell) -> Tile {
   place = state.shown_town()
   lens = state.lens else return plain_tile(place, cell)
-  if state.measure(cell) is some(value) {
-    // The numbers have no space between them, so every other one is bold.
-    var shown = lens.tile(value)
-    shown.style.bold = grid.column_of(cell) % 2 == 0
-    return shown
-  }
-
+  if state.measure(cell) is some(reading) { return lens.tile(reading) }
   ground = place.land.grounds[cell]
   is_bare = ground is :field | :river and place.buildings[cell] is none
   tiles.faded(if is_bare { "  " } else { plain_tile(place, cell).text }, ground.is_wet)

@@ -24,11 +24,12 @@ fn played() -> App {
 
 // Returns the tile that's drawn for each cell, on a frame that has room for them all.
 fn drawn(state: App) -> List<Tile> {
-  var frame = Frame.new((grid.columns * tile_width, grid.rows))
+  var frame = Frame.new((grid.columns * cell_width(state), grid.rows))
   draw(edit frame, state)
   frame.runs().flat_map(row => {
     marks = row.flat_map(run => run.text.char_list().map(mark => (mark, run.style)))
-    marks.chunks(tile_width).map(pair => Tile { text: "{pair[0].0}{pair[1].0}", style: pair[0].1 })
+    marks.chunks(cell_width(state))
+      .map(cell => Tile { text: cell.map(((mark, _)) => "{mark}").join(""), style: cell[0].1 })
   })
 }
 

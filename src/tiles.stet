@@ -13,6 +13,12 @@ pub fn tile(text: Str, color: Color, background: Color) -> Tile {
   Tile { text, style: Style { color, background } }
 }
 
+// Adds a column at the right. It's blank, unless that would leave a gap in a way.
+pub fn Tile.widen(edit self) {
+  last = @text.char_list()[tile_width - 1]
+  @text.push_char(if last is '━' | '═' | '┄' | '◆' { last } else { ' ' })
+}
+
 // A duller green would turn gray on a terminal with 256 colors.
 const grass: Color = :rgb(28, 86, 32)
 const tuft: Color = :rgb(74, 126, 70)

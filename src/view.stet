@@ -9,7 +9,6 @@ import ./lenses { Lens }
 import ./map_view
 import ./sidebar
 import ./status
-import ./tiles { tile_width }
 
 // How many cells a capital letter, or Shift and an arrow, moves the cursor.
 const stride = 5
@@ -60,7 +59,8 @@ fn clear_old_notice(edit state: App) {
 fn map_and_sidebar(state: App) {
   ui.with_size((columns, _) => {
     spare = max(columns - sidebar.width, columns / 2)
-    map_width = min(spare / tile_width, grid.columns) * tile_width
+    cell_width = map_view.cell_width(state)
+    map_width = min(spare / cell_width, grid.columns) * cell_width
     ui.row(height: :fill, gap: 1, () => {
       ui.canvas(width: :fixed(map_width), (edit frame) => map_view.draw(edit frame, state))
       sidebar.show(state)

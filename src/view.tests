@@ -6,6 +6,7 @@ import ./lenses { Reading }
 import ./model
 import ./report
 import ./tenants { Use }
+import ./tiles { tile_width }
 
 const left = "\x1b[D"
 
@@ -716,4 +717,17 @@ test "the header always ends with the cursor's column and row" {
   ] {
     expect game.press(keys).lines()[0].ends_with(" {place}")
   }
+}
+
+test "the map's numbers have a space between them, and its ways have no gaps" {
+  var game = Game((80, 24))
+  screen = game.press("{two_works}HHH2")
+  expect screen.contains(" 54 45 38 40 ") and screen.contains("━━━◆◆◆═════════━━━")
+}
+
+test "the whole valley fits 114 by 28, or 154 by 29 in any coloring" {
+  (size, keys) = each(((114, 28), "1"), ((154, 29), each("2", "7")))
+  var game = Game(size)
+  lines = game.press("HHHHKKKrrLLLLLLLLJJJJJrr{keys}").lines().map(line => copy line)
+  expect lines[1].starts_with("•") and lines[grid.rows].contains("•")
 }
