@@ -1,4 +1,4 @@
-// Draws as much of the map as fits, around the cursor.
+// Draws as much of the map as fits, around the cursor, with an arrow on each side that has more.
 import extra/tui { Frame, Style }
 import ./app { App }
 import ./grid { Cell }
@@ -10,6 +10,8 @@ const route_style = Style { color: :rgb(0, 40, 40), background: :rgb(90, 225, 21
 // This is in reverse video, so that it shows on a terminal with no colors.
 const cursor_style = Style { color: :rgb(255, 255, 255), background: :rgb(0, 0, 0), reverse: true }
 
+const arrow_style = Style { color: :rgb(255, 255, 255), background: :rgb(0, 0, 0), bold: true }
+
 // Under a lens, each cell has a column more than its tile, which sets the numbers apart.
 pub fn cell_width(state: App) -> Int {
   if state.lens is none { tile_width } else { tile_width + 1 }
@@ -18,8 +20,9 @@ pub fn cell_width(state: App) -> Int {
 pub fn draw(edit frame: Frame, state: App) {
   place = state.shown_town()
   width = cell_width(state)
-  left = first_visible(grid.column_of(state.cursor), frame.columns / width, grid.columns)
-  top = first_visible(grid.row_of(state.cursor), frame.rows, grid.rows)
+  (columns, rows) = (min(frame.columns / width, grid.columns), min(frame.rows, grid.rows))
+  left = first_visible(grid.column_of(state.cursor), columns, grid.columns)
+  top = first_visible(grid.row_of(state.cursor), rows, grid.rows)
   route = route_from(place, state.cursor)
   for cell in 0..grid.cell_count {
     var shown = tile_at(state, cell)
@@ -28,6 +31,18 @@ pub fn draw(edit frame: Frame, state: App) {
     if cell == state.cursor { shown.style = cursor_style }
     column = (grid.column_of(cell) - left) * width
     frame.put(column, grid.row_of(cell) - top, shown.text, shown.style)
+  }
+
+  cursor = (grid.column_of(state.cursor) - left, grid.row_of(state.cursor) - top)
+  for (has_more, arrow, column, row) in [
+    (top > 0, "▲", columns / 2, 0),
+    (top + rows < grid.rows, "▼", columns / 2, rows - 1),
+    (left > 0, "◀", 0, rows / 2),
+    (left + columns < grid.columns, " ▶", columns - 1, rows / 2),
+  ] {
+    if has_more and (column, row) != cursor {
+      frame.put(column * width, row, arrow.pad_end(width), arrow_style)
+    }
   }
 }
 

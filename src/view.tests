@@ -731,3 +731,32 @@ test "the whole valley fits 114 by 28, or 154 by 29 in any coloring" {
   lines = game.press("HHHHKKKrrLLLLLLLLJJJJJrr{keys}").lines().map(line => copy line)
   expect lines[1].starts_with("•") and lines[grid.rows].contains("•")
 }
+
+// The header is left out, since it has an arrow while the years run.
+fn arrows_shown(screen: Str) -> Text {
+  ["◀", "▲", "▼", "▶"]
+    .filter(arrow => screen.lines()[1..].any(line => line.contains(arrow)))
+    .join("")
+}
+
+test "a cropped map has an arrow on each side that has more" {
+  (size, keys, arrows) = each(
+    ((80, 24), "", "◀▲▼▶"),
+    ((80, 24), "7", "◀▲▼▶"),
+    ((80, 24), "HHHHKKK", "▼▶"),
+    ((80, 24), "LLLLJJJ", "◀▲"),
+    ((113, 27), "HHHHKKK", "▼▶"),
+    ((113, 27), "LLLLJJJ", "◀▲"),
+    ((114, 28), "", ""),
+    ((114, 28), "2", "◀▶"),
+    ((80, 60), "", "◀▶"),
+    ((154, 29), "7", ""),
+  )
+  var game = Game(size)
+  expect arrows_shown(game.press(keys)) == arrows
+}
+
+test "an arrow never hides the cursor" {
+  var game = Game((80, 5))
+  expect game.press("").contains("◆◆")
+}
