@@ -75,15 +75,18 @@ const help_text = """
   Esc               lifts the pen, which otherwise lays wherever you move
   Space             runs or pauses the years, and + and - set the speed
   n, d              run one year, or a decade
-  1 to 6, c         color by use, rent, commute, age, traffic, or the
-                    change in rent since your latest works
-  i, Enter          inspect a plot, with every bid that lost it
+  1 to 7, c         color by use, rent, commute, age or traffic, or by the
+                    rent added or the minutes saved by the chosen works
+  i, Enter          inspect a plot, with its losing and withdrawn bids
+  [, ]              choose the works of an earlier or a later year
+  t                 switch to the twin town, without those works, and back
+  w                 show what those works did, in figures
   """
 
 fn help(edit state: App) {
   ui.dialog("help", "A Town That Builds Itself", width: :fixed(80), () => {
     ui.text(help_text)
-    ui.label("")
+    ui.label("The cursor's column and row are at the top right.", style: muted)
     ui.label("This valley's seed is {state.town.seed}.  Esc closes this.", style: muted)
     close_on_key(edit state, '?')
   })

@@ -760,3 +760,13 @@ test "an arrow never hides the cursor" {
   var game = Game((80, 5))
   expect game.press("").contains("◆◆")
 }
+
+test "the help gives the keys that compare and mentions withdrawn bids, at 80 by 24" {
+  var game = Game((80, 24))
+  screen = game.press("rht?")
+  for words in ["│ 1 to 7, c ", "│ [, ] ", "│ t ", "│ w ", "withdrawn bids", "Esc closes this."] {
+    expect screen.contains(words)
+  }
+
+  expect screen.contains("19,13") and screen.contains("Without the works of 1800")
+}
