@@ -24,7 +24,8 @@ pub type Toward = earlier | later
 
 pub type App {
   pub readonly town: Town,
-  pub readonly twin: Twin? = none,  // without the chosen works, once there are any
+  // There's none until there are works. It's boxed, since two towns are too much for the stack.
+  pub readonly twin: Box<Twin>? = none,
   pub readonly is_twin_shown: Bool = false,
   pub readonly cursor: Cell,
   // While it's down, each cell that the cursor enters is worked on.
@@ -107,7 +108,7 @@ fn App.lay_here(edit self) {
   // Until a year's first stroke her town is its own twin, so there's no need to grow one.
   year = before.year
   if @events.last() is not some(:stroke(_, _, _)) {
-    @twin = Twin { works_year: year, town: before }
+    @twin = Box.of(Twin { works_year: year, town: before })
   }
 
   @events.push(:stroke(year, @cursor, work))
@@ -115,7 +116,7 @@ fn App.lay_here(edit self) {
 }
 
 fn App.choose_works(edit self, year: Int) {
-  if @twin?.works_year != year { @twin = Twin(@town.seed, @events, year) }
+  if @twin?.works_year != year { @twin = Box.of(Twin(@town.seed, @events, year)) }
 }
 
 // Returns the year of the chosen works, or else tells the player that there are none.

@@ -42,7 +42,7 @@ table colors(ramp: Ramp) -> [(u8, u8, u8); 6] {
 }
 
 // Returns none where there's nothing to measure.
-pub fn Lens.measure(self, shown: Town, hers: Town, twin: Twin?, cell: Cell) -> Reading? {
+pub fn Lens.measure(self, shown: Town, hers: Town, twin: Box<Twin>?, cell: Cell) -> Reading? {
   value: Int? = match self {
     :rent => shown.register.tenancies[cell]?.rent
     :commute => shown.survey.commutes[cell]?.minutes
