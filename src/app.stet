@@ -38,6 +38,18 @@ pub type App {
   bank_pen: Work = :road,  // what the pen goes back to at the end of a bridge
   events: List<Event> = [],
 }
+  claim are_grown(@town, @twin, @events)
+
+  // Looking and comparing never change her town. While the twin is shown, only the years do.
+  claim if @is_twin_shown { @twin is not none and @pen is none }
+  claim every method except [move, toggle_pen, use_pen, clear_plot, lay_here, run_years] {
+    identical(@town, old @town) and @events == old @events
+  }
+
+  claim every method except [run_years] {
+    if old @is_twin_shown { identical(@town, old @town) }
+  }
+
   // Only a pen that's down changes the ways.
   claim every method except [toggle_pen] {
     if (old @pen) is none { @town.land == (old @town).land }
@@ -48,6 +60,14 @@ pub type App {
     identical(@town.register, (old @town).register)
   }
 
+// Her town is the one that all of the events grow, and the twin lacks just the chosen works.
+spec fn are_grown(hers: Town, twin: Box<Twin>?, events: [Event]) -> Bool {
+  identical(some(hers), history.grown(hers.seed, events, none))
+    and if twin is some(other) {
+      identical(some(other.town), history.grown(hers.seed, events, other.works_year))
+    }
+}
+
 pub fn App.new(seed: Int) -> App {
   start = Town(seed, Land(seed))
   App { cursor: start.land.landing, town: start }
@@ -55,6 +75,8 @@ pub fn App.new(seed: Int) -> App {
 
 // The cursor stops at the edge of the map, and at an obstacle to the pen.
 pub fn App.move(edit self, direction: Direction, steps: Int) {
+  claim if (old @pen) is none { identical(@town, old @town) and @events == old @events }
+
   for _ in 0..steps {
     was_wet = @town.land.grounds[@cursor].is_wet
     @cursor = grid.neighbor(@cursor, direction) else return
@@ -89,6 +111,8 @@ pub fn App.obstacle(self) -> Obstacle? {
 
 // The pen never turns a tenant out by itself.
 fn App.use_pen(edit self) {
+  claim if (old @pen) is none { identical(self, old self) }
+
   if @obstacle() is none { @lay_here() }
 }
 
@@ -98,6 +122,15 @@ pub fn App.clear_plot(edit self) {
 }
 
 fn App.lay_here(edit self) {
+  // It's a stroke just if it changes the ground, and any stroke chooses the latest works.
+  claim if @town.land.grounds[@cursor] == (old @town).land.grounds[@cursor] {
+    identical(self, old self)
+  } else {
+    @pen is some(used)
+      and @events == old @events + [Event.stroke(@town.year, @cursor, used)]
+      and @twin?.works_year == @town.year
+  }
+
   work = @pen else return
   before = copy @town
   @town.lay(@cursor, work) catch refusal {
@@ -105,18 +138,16 @@ fn App.lay_here(edit self) {
     return
   }
 
-  // Until a year's first stroke her town is its own twin, so there's no need to grow one.
-  year = before.year
-  if @events.last() is not some(:stroke(_, _, _)) {
-    @twin = Box.of(Twin { works_year: year, town: before })
-  }
-
+  year = @town.year
+  is_first = not history.has_works(@events, year)
   @events.push(:stroke(year, @cursor, work))
-  @choose_works(year)
-}
-
-fn App.choose_works(edit self, year: Int) {
-  if @twin?.works_year != year { @twin = Box.of(Twin(@town.seed, @events, year)) }
+  if is_first {
+    // Until a year's first stroke her town is its own twin, so there's no need to grow one.
+    proof history.without_no_works(@town.seed, old @events, year)
+    @twin = Box.of(Twin { works_year: year, town: before })
+  } else if @twin?.works_year != year {
+    @twin = Box.of(Twin(@town.seed, @events, year))
+  }
 }
 
 // Returns the year of the chosen works, or else tells the player that there are none.
@@ -134,7 +165,7 @@ pub fn App.step_works(edit self, toward: Toward) {
     :later => years.first_where(year => year > chosen) else chosen
   }
 
-  @choose_works(next)
+  if next != chosen { @twin = Box.of(Twin(@town.seed, @events, next)) }
   if not @is_twin_shown { @notice = :chosen(next) }
 }
 
@@ -159,9 +190,14 @@ pub fn App.toggle_running(edit self) {
 
 pub fn App.run_years(edit self, count: Size) {
   claim @town.land == (old @town).land
+  claim @events == old @events + List.filled(count, Event.new_year)
+  claim @twin?.works_year == (old @twin)?.works_year
 
   @pen = none
-  for _ in 0..count {
+  for done in 0..count {
+    invariant @events == old @events + List.filled(done, Event.new_year)
+    invariant are_grown(@town, @twin, @events)
+
     @town.run_year()
     if edit @twin is some(twin) { twin.town.run_year() }
     @events.push(:new_year)
