@@ -35,7 +35,8 @@ pub type App {
   pub lens: Lens? = none,  // With none, the map is colored by use.
   pub dialog: Dialog? = none,
   pub notice: Notice? = none,
-  bank_pen: Work = :road,  // what the pen goes back to at the end of a bridge
+  pub keys_pressed: Int = 0,  // so that each key's notice has a timer of its own
+  bank_pen: Work = :road,     // what the pen goes back to at the end of a bridge
   events: List<Event> = [],
 }
   claim are_grown(@town, @twin, @events)

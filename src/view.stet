@@ -47,10 +47,11 @@ pub fn show(edit state: App) {
 fn clear_old_notice(edit state: App) {
   ui.intercept_keys(_ => {
     state.notice = none
+    state.keys_pressed += 1
     false
   })
 
-  if state.notice is not none and state.is_running and ui.after("notice", 3s) {
+  if state.notice is not none and state.is_running and ui.after("notice {state.keys_pressed}", 3s) {
     state.notice = none
   }
 }

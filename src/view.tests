@@ -549,6 +549,14 @@ test "a notice gives way to the news while the years run" {
   expect game.wait(4s).contains("This year: ")
 }
 
+test "a notice that's given again gets its three seconds again" {
+  var game = Game()
+  game.press("rHt r")
+  game.wait(2900ms)
+  game.press("b")
+  expect game.wait(2s).contains("Press t to return")
+}
+
 test "[ and ] go through the years that have works, and any stroke chooses the latest" {
   (keys, year) = each(
     ("[", 1800),
