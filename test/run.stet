@@ -1,5 +1,5 @@
 // Plays the built program, PROGRAM, on a terminal of its own: it covers the whole valley in
-// streets, runs three centuries, inspects a plot and quits.
+// streets, runs three centuries, inspects a plot, compares the town with its twins and quits.
 import exec
 import net
 import settings
@@ -33,11 +33,19 @@ fn play(terminal: net.Conn, edit screen: tui.Pane) {
   press(terminal, edit screen, "LLrKKKKKrLLLLrJJJJJr", "min on foot from the landing")
   for decade in 1..=30 {
     press(terminal, edit screen, "d", " {1800 + 10 * decade}  paused")
+
+    // One more cell of road makes a twin that's as large as the town.
+    if decade == 1 {
+      press(terminal, edit screen, "lrr]", "The works of 1810 are chosen")
+    }
   }
 
-  press(terminal, edit screen, "KKkHHh2", "Rent, £ a year")
+  press(terminal, edit screen, "hKKkHHh2", "Rent, £ a year")
   press(terminal, edit screen, "Hji", "Auction of")
-  press(terminal, edit screen, "iq", "Quit?")
+  press(terminal, edit screen, "it", "Without the works of 1810")
+  press(terminal, edit screen, "[7", "Minutes saved by works of 1800")
+  press(terminal, edit screen, "]w", "What the works of 1810 did")
+  press(terminal, edit screen, "wq", "Quit?")
   terminal.add("y".bytes)
 }
 
