@@ -8,7 +8,9 @@ the travel times that you made.
     tmp/main        # a new valley
     tmp/main 1      # the same seed gives the same river, and the same town if you lay the same ways
 
-It fits a terminal of 80 by 24, and shows the whole valley at 114 by 28. Nothing is saved.
+It fits a terminal of 80 by 24, and shows the whole valley at 114 by 28, or at 154 by 29 when the
+map has numbers on it. An arrow marks each side of a cropped map that has more, and the cursor's
+column and row are at the top right. Nothing is saved.
 
 For a first town, press `r`, then the left arrow ten times, and then `d` twice. Move onto a building
 to see who won it, who lost it and who withdrew, and press `2` to see the rents.
@@ -20,9 +22,25 @@ to see who won it, who lost it and who withdrew, and press `2` to see the rents.
 | Esc | Lift the pen |
 | Space, `+`, `-` | Run or pause the years, and set the speed |
 | `n`, `d` | Run one year, or a decade |
-| `1` to `6`, or `c` | Color the map by use, rent, commute, age, traffic, or the change in rent since your latest works |
+| `1` to `7`, or `c` | Color the map by use, rent, commute, age or traffic, or by the rent added or the minutes saved by the chosen works |
+| `[`, `]` | Choose the works of an earlier or a later year |
+| `t` | Switch between your town and its twin, which never had the chosen works |
+| `w` | Show what the chosen works did, in figures |
 | `i`, Enter | Inspect a plot: every bid, and the reasons for its rent |
 | `?`, `q` | Help, and quit |
+
+## What a road did
+A year's works are all that you laid or took up in it. One year's works are chosen, and laying or
+taking up anything chooses the latest. A twin town grows from the same seed with all of your works
+but those, and the years run in both.
+
+`t` shows the twin, which you can inspect and color but not change. Coloring 6 is your rent minus the
+twin's, where a plot with no tenant counts as £8. Coloring 7 is the minutes saved on foot from the
+landing, with `**` where the works opened a route and `XX` where they cut one off. `w` sets the two
+towns' figures side by side. Choosing other works grows the twin again, which takes a few seconds in
+a large town that's centuries old.
+
+Works also change who happens to come, so small differences are partly luck.
 
 ## How the town decides
 - **Travel.** A cell of road or bridge takes a minute, and one of footpath two. Carts can't use a
@@ -72,6 +90,16 @@ to see who won it, who lost it and who withdrew, and press `2` to see the rents.
 - **Only you change the ways.** A year leaves the land as it was. A stroke of the pen changes the
   ground of just one cell, to what that pen lays, and moving the pen or putting it down turns nobody
   out. Tenants and buildings are only ever on fields. What each key does is only tested.
+- **The twin is exactly the town that you'd have had without the chosen works,** whenever you chose
+  them and whatever you looked at before. Each use of the pen that changes the ground is recorded,
+  with its pen, cell and year, and chooses that year's works. Your town is the one that the whole
+  record grows from the seed, and the twin is the one that it grows without the chosen year's
+  strokes. The rules above on bids, rents, routes, population and homes hold in the twin too. Which
+  year `[` and `]` choose, which town the screen describes, and the numbers in `w` and in colorings 6
+  and 7, are only tested.
+- **Looking and comparing never change your town.** Switching towns, choosing works, opening the
+  comparison, coloring and moving with the pen lifted all leave it exactly as it was. While the twin
+  is shown, only the years change it.
 
 These cover the calls that return. It isn't proved that the program never panics.
 
@@ -84,6 +112,9 @@ These cover the calls that return. It isn't proved that the program never panics
   open jobs.
 - Against a plain model of the bidding, through years and strokes of the pen: each line of every
   tenant's auction.
+- Against towns that are grown afresh, on drawn games: which works are chosen, and the whole of both
+  towns. The minutes saved in those games are checked against the model's times.
+- Against a second game that never had the works: the twin's screens, and coloring 6.
 - Over decades of a large town: which newcomers come, that residents bid first, the length of
   leases, and how many tenants retire. A tenant who doesn't retire bids again.
 - On jumbled towns: that a district with no route to it changes no plot's worth, and that a resident
@@ -93,7 +124,7 @@ These cover the calls that return. It isn't proved that the program never panics
 - By example: the minutes that a cell takes, the amounts in an appraisal, ties, when buildings rise
   and fall, and the rest of the screen and keys. That includes scrolling through an auction of over
   forty bids.
-- The built program, on a valley that's covered in streets, for three centuries.
+- The built program, on a valley that's covered in streets, for three centuries, with a twin as large.
 
 That no plot is put up for auction twice at once, that each winner is still looking for a plot, and
 that the plot is still vacant, are checked at run time.
