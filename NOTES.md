@@ -1,7 +1,9 @@
 # Notes
 
 ## Open questions
-None.
+- Should `u` bring back a tenant whom the stroke turned out? The ticket speaks only of the ground. For
+  now it does (rule 11). Otherwise a stroke that's in no year's works would still have changed the
+  town, and rule 8 would fail.
 
 ## Rules that must always hold
 1. A vacant plot goes to its highest bidder, of those who haven't already won another.
@@ -19,6 +21,8 @@ None.
    whatever I looked at before.
 9. Looking and comparing never change my town.
 10. Rules 1 to 5 hold in the twin too.
+11. `u` leaves my town exactly as it was before the stroke that it takes back. It changes the ground
+    of just one cell, and never takes back a stroke of an earlier year.
 
 ## Other rules that a player would notice
 - Ways cost nothing, and can be taken up again. The valley is 40 cells by 24.
@@ -67,24 +71,36 @@ None.
 - The pen clears an empty building without asking.
 - At the end of a bridge, the pen goes on as a road or a footpath, whichever was last chosen.
 - Putting a pen down pauses the years, and they wait while a dialog is open.
-- `q` asks first, once a way has been laid or a year has run. Ctrl-C doesn't ask.
+- `q` asks first, if a way that she laid is still there or a year has run. Ctrl-C doesn't ask.
 
 ### The twin
 - A stroke is a use of the pen that changed a cell's ground in the player's town. A year's works are
-  all of its strokes, even if they undo each other. Any stroke chooses the latest works, and `[` and
-  `]` stop at the ends.
+  all of its strokes that `u` hasn't taken back, even if they undo each other. Any stroke chooses the
+  latest works, and `[` and `]` stop at the ends.
 - The twin gets every other stroke, with the same pen, cell, year and order. There a stroke follows
   the pen's rules for the twin's ground. If it changes that, it turns out any tenant. Otherwise it
   does nothing. Past the end of a bridge, a stroke's pen is the road or footpath that it went on as.
 - `t` lifts the pen, and leaves the cursor, the coloring and the clock alone. `w`, `[` and `]` leave
   the pen as it is.
-- While the twin is shown, the bottom line says "Without the works of 1820". `r`, `b`, `f` and `x`
-  only say "Press t to return to your town.", so they don't pause the years. Enter still inspects,
+- While the twin is shown, the bottom line says "Without the works of 1820". `r`, `b`, `f`, `x` and
+  `u` only say "Press t to return to your town.", so they don't pause the years. Enter still inspects,
   and `q` still asks about her own town.
 - With no works yet, `t`, `w`, `[` and `]` only say "No works to compare yet.", so `t` doesn't lift
   the pen, and colorings 6 and 7 measure nothing.
 - In her own town, `[` and `]` say which works are chosen. What a key says takes the place of the
   news until the next key, or for three seconds if the years are running.
+
+### Taking back
+- `u` takes back the present year's latest stroke, one each time, and there's no redo. It lifts the
+  pen, puts the cursor on that cell and says "Took back the stroke at 15,13." It leaves the coloring
+  and the clock alone.
+- An empty building that the stroke cleared stands again. A tenant whom it turned out has the same
+  plot, lease and auction again, and no longer counts as having left.
+- If the year still has strokes, its works are chosen. Otherwise those that were chosen just before
+  its first stroke are, or none if there were none. The next stroke is then the year's first.
+- With no stroke this year, `u` only says "Nothing to take back this year.", so the pen stays down. In
+  a dialog it does nothing.
+- It's instant, unless it changes which works are chosen. Then it may take as long as `[`.
 
 ### Comparing
 - Coloring 6 is her rent minus the twin's. A cell with no tenant counts as £8, and one with none in
