@@ -70,6 +70,13 @@ pub fn Land.lay(edit self, cell: Cell, work: Work) {
   @grounds[cell] = after_work(@grounds[cell], work)
 }
 
+// Gives a cell back the ground that it had before `lay`.
+pub fn Land.restore(edit self, cell: Cell, ground: Ground) {
+  require cell != @landing
+
+  @grounds[cell] = ground
+}
+
 // The player gets what she asked for, and can make nothing but a way.
 pub spec fn is_outcome(work: Work, ground: Ground) -> Bool {
   match work {

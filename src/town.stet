@@ -1,5 +1,5 @@
 // The town, and the two things that change it: the player's works, and the passing of a year.
-part town_proof
+part town_proof, town_undo
 
 import random { Rng }
 import ./appraisal { Market, Term, farm_rent }
@@ -7,7 +7,7 @@ import ./auction { Bid, Sale }
 import ./bidding { Bidder }
 import ./buildings { Building }
 import ./grid { Cell, cell_count }
-import ./land { Land, Work }
+import ./land { Ground, Land, Work }
 import ./register { Register, Tenancy }
 import ./survey { Survey }
 import ./tenants { Profile }

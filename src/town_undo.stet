@@ -1,0 +1,36 @@
+// Takes back a stroke of the pen, without growing the town again.
+part of town
+
+// All that a stroke can change, as it was before. A year may have thousands of strokes, so this
+// keeps much less than a whole town.
+pub type Undo { pub readonly cell: Cell, ground: Ground, occupancy: Occupancy }
+
+// A tenant who's turned out may move to any other plot, so then all of them are kept.
+type Occupancy = vacant(Building?) | tenanted(Frozen<Plots>)
+
+data Plots { book: Register, standing: [Building?; cell_count] }
+
+// Call this just before `lay`.
+pub fn Town.prepare_undo(self, cell: Cell) -> Undo {
+  occupancy: Occupancy = if @register.tenancies[cell] is none {
+    :vacant(@buildings[cell])
+  } else {
+    :tenanted(Frozen.of(Plots { book: @register, standing: @buildings }))
+  }
+
+  Undo { cell, ground: @land.grounds[cell], occupancy }
+}
+
+// The stroke has to be the latest change to the town that hasn't been taken back.
+pub fn Town.take_back(edit self, undo: Undo) {
+  @land.restore(undo.cell, undo.ground)
+  match undo.occupancy {
+    :vacant(building) => @buildings[undo.cell] = building
+    :tenanted(plots) => {
+      @register = plots.book
+      @buildings = plots.standing
+    }
+  }
+
+  @survey = Frozen.of(Survey(@land, @register))
+}
