@@ -4,7 +4,7 @@ import ./history { Event, Twin }
 import ./land { Land, Refusal, Work }
 import ./lenses { Lens, Reading }
 import ./tenants { Tenant }
-import ./town { Town }
+import ./town { Town, Undo }
 
 // Why the pen has left the cell under the cursor as it was.
 pub type Obstacle = refused(Refusal) | occupied(Tenant)
@@ -18,7 +18,7 @@ pub table Speed | year_length: Duration | faster: Speed | slower: Speed {
 pub type Dialog = inspection | comparison | help | quit
 
 // What a key has to say, when the screen wouldn't show it otherwise.
-pub type Notice = no_works | not_her_town | chosen(year: Int)
+pub type Notice = no_works | not_her_town | chosen(year: Int) | taken_back(Cell) | no_strokes
 
 pub type Toward = earlier | later
 
@@ -38,6 +38,10 @@ pub type App {
   pub keys_pressed: Int = 0,  // so that each key's notice has a timer of its own
   bank_pen: Work = :road,     // what the pen goes back to at the end of a bridge
   events: List<Event> = [],
+  undos: List<Undo> = [],  // one for each of this year's strokes
+  // The twin from just before this year's first stroke. It's kept because taking that stroke back
+  // has to be instant if she has since chosen the same works again.
+  earlier_twin: Box<Twin>? = none,
 }
   claim are_grown(@town, @twin, @events)
 
@@ -142,12 +146,38 @@ fn App.lay_here(edit self) {
   year = @town.year
   is_first = not history.has_works(@events, year)
   @events.push(:stroke(year, @cursor, work))
+  @undos.push(before.prepare_undo(@cursor))
   if is_first {
     // Until a year's first stroke her town is its own twin, so there's no need to grow one.
     proof history.without_no_works(@town.seed, old @events, year)
+    @earlier_twin = @twin.take()
     @twin = Box.of(Twin { works_year: year, town: before })
   } else if @twin?.works_year != year {
     @twin = Box.of(Twin(@town.seed, @events, year))
+  }
+}
+
+// Takes back the latest stroke of the present year.
+pub fn App.take_back(edit self) {
+  if @is_twin_shown {
+    @notice = :not_her_town
+    return
+  }
+
+  undo = @undos.pop() else {
+    @notice = :no_strokes
+    return
+  }
+
+  @town.take_back(undo)
+  _ = @events.pop()
+  @pen = none
+  @cursor = undo.cell
+  @notice = :taken_back(undo.cell)
+  if @undos.is_empty() {
+    @twin = @earlier_twin.take()
+  } else if @twin?.works_year != @town.year {
+    @twin = Box.of(Twin(@town.seed, @events, @town.year))
   }
 }
 
@@ -202,6 +232,8 @@ pub fn App.run_years(edit self, count: Size) {
     @town.run_year()
     if edit @twin is some(twin) { twin.town.run_year() }
     @events.push(:new_year)
+    @undos.clear()
+    @earlier_twin = none
   }
 }
 

@@ -2,7 +2,7 @@
 import extra/term_ui as ui
 import extra/tui { Run, Style }
 import ./app { App }
-import ./grid
+import ./grid { Cell }
 import ./land { Work }
 import ./lenses { Mark }
 import ./tenants { Use }
@@ -43,9 +43,12 @@ pub fn header(state: App) {
   ]
   ui.row(gap: 1, () => {
     ui.styled_text(runs, wraps: false, width: :fill)
-    ui.label("{grid.column_of(state.cursor) + 1},{grid.row_of(state.cursor) + 1}")
+    ui.label(position(state.cursor))
   })
 }
+
+// The player counts from 1 at the top left.
+fn position(cell: Cell) -> Text { "{grid.column_of(cell) + 1},{grid.row_of(cell) + 1}" }
 
 pub fn legend(state: App) {
   var runs = List<Run>()
@@ -107,6 +110,8 @@ pub fn hint(state: App) -> Text {
       :no_works => "No works to compare yet."
       :not_her_town => "Press t to return to your town."
       :chosen(year) => "The works of {year} are chosen. Press t to see the town without them."
+      :taken_back(cell) => "Took back the stroke at {position(cell)}."
+      :no_strokes => "Nothing to take back this year."
     }
   }
 

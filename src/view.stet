@@ -93,6 +93,7 @@ fn pen_keys(edit state: App) {
     if ui.is_pressed(:char(pen_key(work))) { state.toggle_pen(work) }
   }
 
+  if ui.is_pressed(:char('u')) { state.take_back() }
   if ui.is_pressed(:escape) { state.lift_pen() }
   if ui.is_pressed(:enter) {
     if state.pen is none { state.dialog = :inspection } else { state.clear_plot() }
