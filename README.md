@@ -20,6 +20,7 @@ to see who won it, who lost it and who withdrew, and press `2` to see the rents.
 | arrows, `h` `j` `k` `l` | Move the cursor, five cells at a time with Shift |
 | `r`, `b`, `f`, `x` | Put down the pen for a road, a bridge, a footpath or erasing. It works on each cell that you move to |
 | Esc | Lift the pen |
+| `u` | Take back this year's latest stroke of the pen. Press it again for the one before |
 | Space, `+`, `-` | Run or pause the years, and set the speed |
 | `n`, `d` | Run one year, or a decade |
 | `1` to `7`, or `c` | Color the map by use, rent, commute, age or traffic, or by the rent added or the minutes saved by the chosen works |
@@ -28,6 +29,14 @@ to see who won it, who lost it and who withdrew, and press `2` to see the rents.
 | `w` | Show what the chosen works did, in figures |
 | `i`, Enter | Inspect a plot: every bid, and the reasons for its rent |
 | `?`, `q` | Help, and quit |
+
+## Taking back a slip
+`u` takes back one stroke, so a move with Shift may need five. It lifts the pen and goes to that cell,
+which gets back its ground, and any building or tenant that the stroke cleared. It doesn't reach an
+earlier year, and there's no redo.
+
+The stroke is no longer among the year's works. If the year has others, its works are chosen. If not,
+you're back to the works that you were comparing before its first stroke.
 
 ## What a road did
 A year's works are all that you laid or took up in it. One year's works are chosen, and laying or

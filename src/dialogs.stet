@@ -62,17 +62,18 @@ fn in_columns(row: Row) -> Text {
     + row.difference.pad_start(13)
 }
 
+// At 80 by 24, one more line would hide the header or the twin's banner.
 const help_text = """
   You lay the ways, and newcomers decide the rest. Each vacant plot goes to
   its highest bidder. Households want to be near work, shops want passing
   customers, and workshops want cheap ground near the landing.
-
   arrows, h j k l   move, or five cells at a time with Shift
   r  road           1 minute a cell, for people and carts
   b  bridge         the same, over the river
   f  footpath       2 minutes a cell, and quiet, since it takes no carts
   x  erase          takes up a way. One that's cut off is drawn in red
   Esc               lifts the pen, which otherwise lays wherever you move
+  u                 takes back this year's latest stroke of the pen
   Space             runs or pauses the years, and + and - set the speed
   n, d              run one year, or a decade
   1 to 7, c         color by use, rent, commute, age or traffic, or by the

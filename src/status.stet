@@ -124,7 +124,10 @@ pub fn hint(state: App) -> Text {
     }
   }
 
-  if state.pen is some(work) { return "Move to {verb(work)}. Esc lifts the pen." }
+  if state.pen is some(work) {
+    return "Move to {verb(work)}. Esc lifts the pen. Undo with u."
+  }
+
   if not state.is_twin_shown and not state.has_laid_ways() {
     return "Press r, and lay a road from the landing with the arrow keys."
   }

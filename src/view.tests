@@ -894,3 +894,11 @@ test "u brings back a tenant who was turned out, and the town grows as if they n
   expect game.press("u1") == other.press("rHHdlj") and other.press("").contains("Auction of")
   expect game.press("dw") == other.press("dw") and game.state.town == other.state.town
 }
+
+test "the help and each pen's hint give u, at 80 by 24" {
+  var game = Game((80, 24))
+  hint = copy game.press(each("r", "b", "f", "x")).lines()[22].trim()
+  expect hint.starts_with("Move to ") and hint.ends_with(". Esc lifts the pen. Undo with u.")
+  expect game.press("?")
+    .contains("│ u                 takes back this year's latest stroke of the pen")
+}
