@@ -2,7 +2,7 @@
 import random
 import ./model
 
-type Action = walk(Direction) | pen(Work) | enter | year | step(Toward) | switch
+type Action = walk(Direction) | pen(Work) | enter | year | step(Toward) | switch | undo
 
 // Games stay near the landing, so that one year's works often cross another's.
 fn App.act(edit self, action: Action) {
@@ -15,6 +15,7 @@ fn App.act(edit self, action: Action) {
     :year => @run_years(1)
     :step(toward) => @step_works(toward)
     :switch => @switch_towns()
+    :undo => @take_back()
   }
 }
 
@@ -25,7 +26,8 @@ fn is_near(landing: Cell, cell: Cell?) -> Bool {
 }
 
 // Returns a dozen short runs of a pen, with up to two years between them. She often chooses other
-// works, even with the pen down, and sometimes spends the years looking at the twin.
+// works, even with the pen down. Sometimes she takes strokes back, or spends the years looking at
+// the twin.
 fn drawn_game(seed: Int) -> List<Action> {
   var rng = random.new(seed), actions = List<Action>()
   pens = [Work.road, :road, :footpath, :bridge, :removal]
@@ -40,9 +42,16 @@ fn drawn_game(seed: Int) -> List<Action> {
       }
     }
 
+    if rng.chance(0.3) {
+      for _ in 0..rng.between(1, 4) {
+        if rng.chance(0.4) { actions.push(:step(:earlier)) }
+        actions.push(:undo)
+      }
+    }
+
     visits_twin = rng.chance(0.3)
     if visits_twin {
-      actions.extend([:switch, :pen(:road), :walk(direction), :enter])
+      actions.extend([:switch, :pen(:road), :walk(direction), :enter, :undo])
     }
 
     for _ in 0..rng.below(3) { actions.push(:year) }
@@ -83,19 +92,26 @@ test "whatever she does, her town has every stroke, and the twin all but the cho
   seed: u16,
 ) {
   var state = App.new(seed), strokes = List<Stroke>(), chosen: Int? = none
+  var past = List<(Town, Int?)>()  // her town and the chosen works, before each stroke of this year
   for action in drawn_game(seed) {
     (before, was_chosen) = (copy state.town, chosen)
     is_looking = action is :step(_) | :switch or (state.is_twin_shown and action is not :year)
+    undone = if action is :undo and not is_looking { past.pop() } else { none }
     state.act(action)
-    if is_looking { expect state.town == before }
+    if is_looking or (action is :undo and undone is none) { expect state.town == before }
     if action is :step(toward) and chosen is some(year) { chosen = stepped(strokes, year, toward) }
-    if stroke_between(before, state.town) is some(stroke) {
+    if undone is some((earlier_town, earlier_choice)) {
+      expect state.town == earlier_town and strokes.pop()?.cell == state.cursor
+      chosen = if past.is_empty() { earlier_choice } else { before.year }
+    } else if stroke_between(before, state.town) is some(stroke) {
+      past.push((before, chosen))
       strokes.push(stroke)
       chosen = stroke.year
     }
 
+    if action is :year { past.clear() }
     expect state.twin?.works_year == chosen
-    if chosen != was_chosen or action is :year { check_twin(state, strokes) }
+    if chosen != was_chosen or action is :year or undone is not none { check_twin(state, strokes) }
   }
 
   check_twin(state, strokes)
