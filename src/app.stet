@@ -45,32 +45,47 @@ pub type App {
 }
   claim are_grown(@town, @twin, @events)
 
+  // Each of this year's strokes can be taken back, as far as the twin from before the first.
+  claim history.are_before(@events, @town.year + 1)
+  claim history.are_undoable(@town.seed, @events, @town.year, @undos)
+  claim @undos.size <= @events.size
+    and is_twin(@earlier_twin, @town.seed, @events[..@events.size - @undos.size])
+
   // Looking and comparing never change her town. While the twin is shown, only the years do.
   claim if @is_twin_shown { @twin is not none and @pen is none }
-  claim every method except [move, toggle_pen, use_pen, clear_plot, lay_here, run_years] {
-    identical(@town, old @town) and @events == old @events
-  }
+  claim every method except [
+    move,
+    toggle_pen,
+    use_pen,
+    clear_plot,
+    lay_here,
+    take_back,
+    run_years,
+  ] { identical(@town, old @town) and @events == old @events }
 
   claim every method except [run_years] {
     if old @is_twin_shown { identical(@town, old @town) }
   }
 
-  // Only a pen that's down changes the ways.
-  claim every method except [toggle_pen] {
+  // Only a pen that's down changes the ways, or taking back what it did.
+  claim every method except [toggle_pen, take_back] {
     if (old @pen) is none { @town.land == (old @town).land }
   }
 
-  // Only Enter and the passing of years turn anyone out.
-  claim every method except [clear_plot, lay_here, run_years] {
+  // Only Enter and the passing of years turn anyone out. Taking a stroke back may bring them home.
+  claim every method except [clear_plot, lay_here, take_back, run_years] {
     identical(@town.register, (old @town).register)
   }
 
 // Her town is the one that all of the events grow, and the twin lacks just the chosen works.
 spec fn are_grown(hers: Town, twin: Box<Twin>?, events: [Event]) -> Bool {
-  identical(some(hers), history.grown(hers.seed, events, none))
-    and if twin is some(other) {
-      identical(some(other.town), history.grown(hers.seed, events, other.works_year))
-    }
+  identical(some(hers), history.grown(hers.seed, events, none)) and is_twin(twin, hers.seed, events)
+}
+
+spec fn is_twin(twin: Box<Twin>?, seed: Int, events: [Event]) -> Bool {
+  if twin is some(other) {
+    identical(some(other.town), history.grown(seed, events, other.works_year))
+  }
 }
 
 pub fn App.new(seed: Int) -> App {
@@ -136,6 +151,11 @@ fn App.lay_here(edit self) {
       and @twin?.works_year == @town.year
   }
 
+  // A year's first stroke remembers the works that were chosen, and the others leave that alone.
+  claim if not @undos.is_empty() {
+    identical(@earlier_twin, if (old @undos).is_empty() { old @twin } else { old @earlier_twin })
+  }
+
   work = @pen else return
   before = copy @town
   @town.lay(@cursor, work) catch refusal {
@@ -159,6 +179,33 @@ fn App.lay_here(edit self) {
 
 // Takes back the latest stroke of the present year.
 pub fn App.take_back(edit self) {
+  // The stroke leaves the record, so both towns are as if it had never been made.
+  claim if not old @is_twin_shown
+      and (old @events).last() is some(:stroke(year, cell, _))
+      and year == (old @town).year {
+    @events == (old @events)[..(old @events).size - 1]
+      and land.differ_just_at(@town.land, (old @town).land, cell)
+      and @cursor == cell
+      and @pen is none
+      and @twin?.works_year
+        == if history.has_works(@events, year) {
+          some(year)
+        } else {
+          (old @earlier_twin)?.works_year
+        }
+  } else {
+    identical(self, App { ..old self, notice: @notice })
+  }
+
+  // Growing a town takes seconds, so it's done only to choose other works.
+  claim if @twin?.works_year == (old @twin)?.works_year { Town.run_year never called }
+
+  // The past is never rewritten.
+  claim @town.year == (old @town).year
+  claim every at, event in old @events {
+    (event is :stroke(year, _, _) and year == @town.year) or @events.get(at) == some(event)
+  }
+
   if @is_twin_shown {
     @notice = :not_her_town
     return
@@ -228,6 +275,7 @@ pub fn App.run_years(edit self, count: Size) {
   for done in 0..count {
     invariant @events == old @events + List.filled(done, Event.new_year)
     invariant are_grown(@town, @twin, @events)
+    invariant history.are_before(@events, @town.year + 1)
 
     @town.run_year()
     if edit @twin is some(twin) { twin.town.run_year() }

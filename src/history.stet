@@ -1,7 +1,7 @@
 // What has been done to the player's town, and the twin that grows from all but one year's works.
 import ./grid { Cell }
 import ./land { Land, Work }
-import ./town { Town }
+import ./town { Town, Undo }
 
 // A stroke is a use of the pen that changed a cell's ground in her town. A year's works are all of
 // its strokes.
@@ -52,6 +52,26 @@ pub spec fn grown(seed: Int, events: [Event], without: Int?) -> Town? {
     } else {
       after_stroke(place, cell, work)
     }
+  }
+}
+
+// The events end with all of the strokes of `year`, and each has an undo that leads back to the
+// town of the events before it.
+pub spec fn are_undoable(seed: Int, events: [Event], year: Int, undos: [Undo]) -> Bool {
+  undo = undos.last() else return are_before(events, year)
+  some(:stroke(made, cell, _)) = events.last() else return false
+  earlier = events[..events.size - 1]
+  made == year
+    and cell == undo.cell
+    and grown(seed, events, none) is some(after)
+    and undo.fits(after)
+    and identical(some(undo.before), grown(seed, earlier, none))
+    and are_undoable(seed, earlier, year, undos[..undos.size - 1])
+}
+
+pub spec fn are_before(events: [Event], year: Int) -> Bool {
+  every event in events {
+    if event is :stroke(made, _, _) { made < year }
   }
 }
 

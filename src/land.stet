@@ -77,6 +77,10 @@ pub fn Land.restore(edit self, cell: Cell, ground: Ground) {
   @grounds[cell] = ground
 }
 
+pub spec fn differ_just_at(a: Land, b: Land, changed: Cell) -> Bool {
+  every cell: Cell { (a.grounds[cell] != b.grounds[cell]) == (cell == changed) }
+}
+
 // The player gets what she asked for, and can make nothing but a way.
 pub spec fn is_outcome(work: Work, ground: Ground) -> Bool {
   match work {
