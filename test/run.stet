@@ -1,5 +1,6 @@
 // Plays the built program, PROGRAM, on a terminal of its own: it covers the whole valley in
-// streets, runs three centuries, inspects a plot, compares the town with its twins and quits.
+// streets, runs three centuries, inspects a plot, compares the town with its twins, takes back some
+// strokes and quits.
 import exec
 import net
 import settings
@@ -45,8 +46,22 @@ fn play(terminal: net.Conn, edit screen: tui.Pane) {
   press(terminal, edit screen, "it", "Without the works of 1810")
   press(terminal, edit screen, "[7", "Minutes saved by works of 1800")
   press(terminal, edit screen, "]w", "What the works of 1810 did")
+  take_strokes_back(terminal, edit screen)
   press(terminal, edit screen, "wq", "Quit?")
   terminal.add("y".bytes)
+}
+
+// She turns out the tenant at 15,14, takes up eleven cells of the street, and takes it all back.
+fn take_strokes_back(terminal: net.Conn, edit screen: tui.Pane) {
+  press(terminal, edit screen, "wtr", "is in the way")
+  header = copy screen.frame(0).text().lines()[0]
+  press(terminal, edit screen, "\rrkxHH[", "The works of 1810 are chosen")
+  press(terminal, edit screen, "uw", "What the works of 2100 did")
+  press(terminal, edit screen, "w{"u".repeat(11)}", "Took back the stroke at 15,14.")
+  wait_for(terminal, edit screen, header)
+  wait_for(terminal, edit screen, "Auction of")
+  press(terminal, edit screen, "u", "Nothing to take back this year.")
+  press(terminal, edit screen, "w", "What the works of 1810 did")
 }
 
 fn main() {
