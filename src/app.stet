@@ -51,6 +51,14 @@ pub type App {
   claim @undos.size <= @events.size
     and is_twin(@earlier_twin, @town.seed, @events[..@events.size - @undos.size])
 
+  // The works that were chosen before a year's first stroke are remembered, whatever she does next.
+  claim every method except [step_works, run_years] {
+    identical(
+      twin_before_strokes(@twin, @earlier_twin, @undos),
+      twin_before_strokes(old @twin, old @earlier_twin, old @undos),
+    )
+  }
+
   // Looking and comparing never change her town. While the twin is shown, only the years do.
   claim if @is_twin_shown { @twin is not none and @pen is none }
   claim every method except [
@@ -88,6 +96,10 @@ spec fn is_twin(twin: Box<Twin>?, seed: Int, events: [Event]) -> Bool {
   }
 }
 
+spec fn twin_before_strokes(twin: Box<Twin>?, earlier: Box<Twin>?, undos: [Undo]) -> Box<Twin>? {
+  if undos.is_empty() { twin } else { earlier }
+}
+
 pub fn App.new(seed: Int) -> App {
   start = Town(seed, Land(seed))
   App { cursor: start.land.landing, town: start }
@@ -98,6 +110,11 @@ pub fn App.move(edit self, direction: Direction, steps: Int) {
   claim if (old @pen) is none { identical(@town, old @town) and @events == old @events }
 
   for _ in 0..steps {
+    invariant identical(
+      twin_before_strokes(@twin, @earlier_twin, @undos),
+      twin_before_strokes(old @twin, old @earlier_twin, old @undos),
+    )
+
     was_wet = @town.land.grounds[@cursor].is_wet
     @cursor = grid.neighbor(@cursor, direction) else return
     if @pen == :bridge and was_wet and not @town.land.grounds[@cursor].is_wet { @pen = @bank_pen }
@@ -149,11 +166,6 @@ fn App.lay_here(edit self) {
     @pen is some(used)
       and @events == old @events + [Event.stroke(@town.year, @cursor, used)]
       and @twin?.works_year == @town.year
-  }
-
-  // A year's first stroke remembers the works that were chosen, and the others leave that alone.
-  claim if not @undos.is_empty() {
-    identical(@earlier_twin, if (old @undos).is_empty() { old @twin } else { old @earlier_twin })
   }
 
   work = @pen else return
@@ -236,6 +248,8 @@ fn App.ask_for_works(edit self) -> Int? {
 
 // Chooses the nearest year that has works, and stops at the ends.
 pub fn App.step_works(edit self, toward: Toward) {
+  claim identical(@earlier_twin, old @earlier_twin)
+
   chosen = @ask_for_works() else return
   years = history.stroke_years(@events)
   next = match toward {
