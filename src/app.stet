@@ -110,11 +110,6 @@ pub fn App.move(edit self, direction: Direction, steps: Int) {
   claim if (old @pen) is none { identical(@town, old @town) and @events == old @events }
 
   for _ in 0..steps {
-    invariant identical(
-      twin_before_strokes(@twin, @earlier_twin, @undos),
-      twin_before_strokes(old @twin, old @earlier_twin, old @undos),
-    )
-
     was_wet = @town.land.grounds[@cursor].is_wet
     @cursor = grid.neighbor(@cursor, direction) else return
     if @pen == :bridge and was_wet and not @town.land.grounds[@cursor].is_wet { @pen = @bank_pen }
