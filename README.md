@@ -106,6 +106,13 @@ Works also change who happens to come, so small differences are partly luck.
   strokes. The rules above on bids, rents, routes, population and homes hold in the twin too. Which
   year `[` and `]` choose, which town the screen describes, and the numbers in `w` and in colorings 6
   and 7, are only tested.
+- **Taking a stroke back leaves your town exactly as it was before it,** with its tenants and
+  buildings. This year's latest stroke leaves the record, and nothing else does, so an earlier year's
+  is never taken back. The ground of just that cell changes, the cursor goes there and the pen lifts.
+  This year's works are chosen if any are left, and otherwise those from before its first stroke. No
+  years are run again unless that changes which works are chosen. With no stroke this year, or while
+  the twin is shown, only the message changes. The messages, that the coloring stays, and that `u`
+  does nothing in a dialog, are only tested.
 - **Looking and comparing never change your town.** Switching towns, choosing works, opening the
   comparison, coloring and moving with the pen lifted all leave it exactly as it was. While the twin
   is shown, only the years change it.
@@ -121,8 +128,9 @@ These cover the calls that return. It isn't proved that the program never panics
   open jobs.
 - Against a plain model of the bidding, through years and strokes of the pen: each line of every
   tenant's auction.
-- Against towns that are grown afresh, on drawn games: which works are chosen, and the whole of both
-  towns. The minutes saved in those games are checked against the model's times.
+- Against towns that are grown afresh, on drawn games in which some strokes are taken back: which
+  works are chosen, and the whole of both towns. The minutes saved in those games are checked against
+  the model's times.
 - Against a second game that never had the works: the twin's screens, and coloring 6.
 - Over decades of a large town: which newcomers come, that residents bid first, the length of
   leases, and how many tenants retire. A tenant who doesn't retire bids again.
@@ -134,6 +142,7 @@ These cover the calls that return. It isn't proved that the program never panics
   and fall, and the rest of the screen and keys. That includes scrolling through an auction of over
   forty bids.
 - The built program, on a valley that's covered in streets, for three centuries, with a twin as large.
+  A dozen strokes are then taken back, one of which turned a tenant out.
 
 That no plot is put up for auction twice at once, that each winner is still looking for a plot, and
 that the plot is still vacant, are checked at run time.
