@@ -63,61 +63,52 @@ Works also change who happens to come, so small differences are partly luck.
   a shop. A building that nobody wants stands empty, and in the end falls down.
 
 ## What's proved
-- **The highest bid wins.** After a year, or after the pen turns a tenant out, every bid for every
-  vacant field has been answered. Either it's among that plot's losing bids, and the plot went for
-  at least as much, or its bidder won that plot or another with a bid at least as high. The winner's
-  rent is its bid, no bid is made up, and only vacant fields are sold. Everyone who's looking bids
-  for each vacant field what it's worth to them, unless that's less than a field earns. So a plot
-  can go for less than the bid of someone who won another, which is then withdrawn. Which newcomers
-  come, and who wins a tie, are only tested.
-- **Every bid is kept and reported,** however many there are. A tenant's auction has each bid that
-  was made for the plot exactly once, as won, lost or withdrawn, and no other, and it doesn't change
-  while the lease runs. A bid is withdrawn only if its maker won another plot in that round, for the
-  amount that's kept with it, which is at least as high. A plot's report ends with a line for each
-  bid. The headings, the wording and order of the lines, and that you can scroll to them, are only
-  tested.
-- **A household bids from its job.** If it has none, or one that's cut off from the landing, it takes
-  the next on the list of open jobs, and each of those serves one bidder in a round. If none is left,
-  it keeps any job that it had. Which jobs are on that list, and that residents take theirs before
+These rules are proved of the town and of its twin. Three things that they rely on are only
+tested: what each key does, what the screen shows, and what a plot is worth to someone, apart from
+the charges for travel below. It isn't proved that the program never panics.
+
+- **The highest bid wins.** Everyone who's looking bids what each vacant field is worth to them, if
+  that's at least what a field earns. The plot goes to the highest bidder who hasn't won another, and
+  that bid is the rent. This holds each year, and when the pen turns a tenant out. Who comes to bid,
+  and who wins a tie, are only tested.
+- **Every bid is kept.** A tenant's auction lists each bid for the plot once, as won, lost or
+  withdrawn, and doesn't change during the lease. No bid is made up. A bid is withdrawn only if its
+  maker won another plot in that round, with a bid at least as high. The plot's report has a line for
+  each bid.
+- **A household bids from its job.** If it has none, or the job is cut off from the landing, it bids
+  from an open one, and no two bidders in a round get the same opening. If none is left, it keeps any
+  job that it had. Who has which job, which jobs are open, and that residents get them before
   newcomers, are only tested.
-- **Rent follows worth.** Each year, a tenant whose lease still runs stays on at exactly what the
-  plot is worth to it, whether that's more or less than before. It gives the plot up, and may
-  bid for another, if that's less than a field earns, if a route that it needs is gone, or if it's a
-  household with no job. No rent is ever less than a field earns. The amounts that add up to a
-  plot's worth are only tested, apart from the charge for travel below.
-- **Distance follows routes.** Each time that the route finder gives is that of a real journey over
-  the ways, no journey is quicker, and it gives no time only where there's no journey. The town's
-  times are never left over from before a way was changed. Commutes, walks from the landing, and
-  which shops and workshops are nearby all use its times on foot, and hauls use its times by cart.
-  A household is charged for the minutes from its workplace, and a workshop for those of its haul,
-  and neither bids without such a route. Whether a household gets a job, and which, is only tested,
-  and so are the times on the screen.
+- **Rent follows worth.** Each year of a lease, the rent is reset to what the plot is worth to its
+  tenant, going by the town before that year's moves. The tenant gives the plot up if that's less than
+  a field earns, or if it's a household with no job. So no rent is less than a field earns. That a
+  tenant gives up a plot that has lost its route to the landing is only tested.
+- **Distance follows routes.** Each travel time is that of the quickest journey over the ways as they
+  are now, and there's no time only if there's no journey. That covers commutes, walks from the
+  landing, hauls by cart, and which shops and workshops are nearby.
+- **Travel is paid for.** Nobody bids without a route from the landing. A household also needs one to
+  work, and a workshop a cart road, and each bids less for every minute of it. A household's yearly
+  rent allows for its commute in the same way. That a workshop's allows for its haul is only tested.
 - **The population equals arrivals minus departures,** where the population is the people in all of
   the homes.
 - **Each household has exactly one home.** No tenant has two plots, and between years nobody is
   waiting for one. Each tenant has a building of its own use, and every other building is empty.
-- **Only you change the ways.** A year leaves the land as it was. A stroke of the pen changes the
-  ground of just one cell, to what that pen lays, and moving the pen or putting it down turns nobody
-  out. Tenants and buildings are only ever on fields. What each key does is only tested.
-- **The twin is exactly the town that you'd have had without the chosen works,** whenever you chose
-  them and whatever you looked at before. Each use of the pen that changes the ground is recorded,
-  with its pen, cell and year, and chooses that year's works. Your town is the one that the whole
-  record grows from the seed, and the twin is the one that it grows without the chosen year's
-  strokes. The rules above on bids, rents, routes, population and homes hold in the twin too. Which
-  year `[` and `]` choose, which town the screen describes, and the numbers in `w` and in colorings 6
-  and 7, are only tested.
+- **Only you change the ways.** A year leaves the land as it was. A stroke of the pen changes just one
+  cell's ground, to what that pen lays. Moving the pen or putting it down turns nobody out. Tenants
+  and buildings are only ever on fields.
+- **The twin is exactly the town that your other works would have grown,** whenever you chose the
+  works to leave out, and whatever you looked at before. It gets every stroke of the other years,
+  with the same pen, cell and year. A stroke has to change the ground in your town, so a footpath that
+  you drew across a chosen road has a gap there in the twin. Any stroke chooses this year's works.
+  Which year `[` and `]` choose, and the figures that compare the towns, are only tested.
 - **Taking a stroke back leaves your town exactly as it was before it,** with its tenants and
-  buildings. This year's latest stroke leaves the record, and nothing else does, so an earlier year's
-  is never taken back. The ground of just that cell changes, the cursor goes there and the pen lifts.
-  This year's works are chosen if any are left, and otherwise those from before its first stroke. No
-  years are run again unless that changes which works are chosen. With no stroke this year, or while
-  the twin is shown, only the message changes. The messages, that the coloring stays, and that `u`
-  does nothing in a dialog, are only tested.
+  buildings. It takes back just this year's latest stroke, and never an earlier year's. The cursor
+  goes to that cell, and the pen lifts. This year's works are chosen if any are left, and otherwise
+  those that were chosen before its first stroke. No years are run again unless the choice changes.
+  With no stroke this year, or while the twin is shown, only the message changes.
 - **Looking and comparing never change your town.** Switching towns, choosing works, opening the
   comparison, coloring and moving with the pen lifted all leave it exactly as it was. While the twin
   is shown, only the years change it.
-
-These cover the calls that return. It isn't proved that the program never panics.
 
 ## What's only tested
 - Against a slow, plain model, on jumbled towns in each corner of the map: who gets which job, the
