@@ -36,3 +36,37 @@ README.md said more than the claims about the yearly rent. In a scratch copy, I 
 `Market.reappraise` charge every sitting workshop for a haul of one minute, whether or not it had a
 cart road. The tests caught that, but `stet prove` passed. Routes and hauls are proved for bids. For
 a sitting tenant, only a household's walk to its job is. README.md now says so.
+
+## 2027-01-07, at 0d8fde8
+I found no bug, looking where the review above didn't. Keys are for the built program, with seed 1.
+
+### What I tried
+- Reading 72 drawn towns and their twins off the screen, plot by plot, over 24 other seeds. The walks,
+  hauls and commutes matched a route finder of my own. The plots added up to the header, the jobs
+  filled, `w`, colorings 2, 3, 6 and 7, and the news of what was built and emptied. Each auction had
+  its count right, and the highest standing bid won.
+- The gaps that README.md names in the yearly rent. Cutting the street at the landing
+  (`rHHHdLLLhxxn`) empties it the next year. Making that cell a footpath (`rHHHdLLLhxfn`) ends every
+  workshop, and the homes stay.
+- Paving over a whole large town in one year, until nobody was left, and taking it all back in 2 s.
+  The screen was as before, and 30 years on it matched a game without those strokes.
+- The clock at its fastest in a large town, with keys held, behind a dialog, and after the process
+  was stopped. Four signals, a closed terminal, and SIGTERM while a twin was growing.
+- Other terminals' arrows and function keys, `NO_COLOR`, `TERM=dumb`, opening the inspector on another
+  plot after scrolling, and a walk of 178 minutes.
+
+### For the owner to decide
+The tickets or NOTES.md allow both, but each could mislead a student.
+
+1. **A household can win its own workplace's plot, by bidding as if the job would still be there.**
+   After `rHHHdnnLLLhji`, the Drake household has won 19,14 from Ives's tannery at £51. It bid from a
+   job at that tannery, so it allowed nothing for the walk to work, though winning the plot ends that
+   job. Its walk is really 2 minutes, to the landing. Allowing for that, it would have bid £47, and
+   lost to the Usher household's £49. On one street of 15 cells, over six seeds of a century each,
+   26 plots went this way, and in 10 the employer was among the losers. Bids go by the town as it
+   stood, but should a household bid for the very plot that its job is on?
+2. **The twin's hole, in question 2 above, comes at any crossroads too.** README.md warns only of a
+   footpath. `KHrJJrKnLrh`, Enter, `HHdd[` lays a cut-off road down column 15 in 1800, and the main
+   street across it in 1801. The twin's street is broken at 15,13, so it has 26 people against her
+   112, and `w` credits the side road with +86. A game with that street and no side road (`nrh`, Enter,
+   `HHdd`) has 75 people, and reaches 9,13 in the same 11 minutes as hers, where the twin has no route.
