@@ -51,6 +51,19 @@ test "a household whose job is cut off uses up the last opening, and the next ke
   expect workplaces == [some(at(0, 0)), some(at(11, 1)), none]
 }
 
+test "a household bids for every plot but that of its job, be it its own job or an opening" {
+  // The last household works in the workshop, and the next opening is there too.
+  lines = ["L#########W", "HHHHHHHHH.~"]
+  var book = register_of(lines)
+  book.vacate(at(10, 0))
+  if each(false, true) { book.dismiss_seekers() }  // The employer may have retired.
+  if each(false, true) { book.vacate(at(8, 1)) } else { _ = book.invite(profile_of(:home)) }
+  (map, found) = (land_of(lines), survey_of(lines))
+  lots = collect_lots(market_of(map, book, found, 0), book)
+  wanted = lots.filter(lot => lot.bids.any(bid => bid.bidder.use() is :home)).map(lot => lot.plot)
+  expect wanted.has(at(9, 1)) and not wanted.has(at(10, 0))
+}
+
 test "a lot takes every bid, however many there are" {
   lines = ["L#."]
   var book = register_of(lines)

@@ -263,6 +263,23 @@ test "a plot that nobody else bid for is unopposed" {
   expect lines[1].ends_with("Holt's smithy")
 }
 
+test "a household that works at the tannery doesn't bid for the tannery's plot" {
+  var game = Game()
+  expect game.press("rHHHdn").contains("Population 110 = 113 arrived - 3 left")
+  screen = game.press("nLLLhj")
+  expect auction_shown(screen).map(line => copy line.cut_text(", paid").0) == [
+    "Auction of 1812, 6 bids",
+    "won   £48  Ives's tannery",
+    "lost  £44  Khan's dyeworks",
+    "lost  £40  Birch household",
+    "lost  £40  Frost's pharmacy",
+    "lost  £29  Kim household",
+    "Withdrawn, having won elsewhere",
+    "£45  Adler's drapery",
+  ]
+  expect screen.contains("Population 104 = 113 arrived - 9 left")
+}
+
 test "each withdrawn bid can be read whole in the inspector, at 80 by 24" {
   var game = Game((80, 24))
   screen = game.press("rHHnLlji")
