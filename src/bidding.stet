@@ -33,6 +33,13 @@ pub fn list_bidders(market: Market, book: Register) -> List<Bidder> {
 
   claim every i, bidder in result { keeps_job(market, bidder, result[..i]) }
 
+  // No bid counts on a job that winning it would end.
+  claim every i, bidder in result {
+    if due_job(market.survey, bidder, result[..i]) is some(job) {
+      bidder.offer(market, job) is none
+    }
+  }
+
   var bidders = List<Bidder>(), openings = list_openings(market.survey)
   spec all_openings = openings
   for id, seeker in book.seekers {
@@ -57,19 +64,23 @@ spec fn stands_for(bidder: Bidder, id: Size, seeker: Seeker) -> Bool {
     and bidder.prospect.plot == seeker.former_plot
 }
 
-// A household measures each plot from the job that it has. If it needs an opening, it takes the
-// next that no `earlier` bidder took, and keeps any old job only if none is left.
+// A household measures each plot from its job.
 spec fn keeps_job(market: Market, bidder: Bidder, earlier: [Bidder]) -> Bool {
-  if bidder.tenant.use() is not :home { return true }
-  openings = list_openings(market.survey)
-  left = openings.size - earlier.count(other => needs_opening(market.survey, other))
-  job = if needs_opening(market.survey, bidder) and left > 0 {
-    some(openings[left - 1])
-  } else {
-    old_job(market.survey, bidder)
-  }
-
+  job = due_job(market.survey, bidder, earlier)
   bidder.prospect.work == market.prospect(bidder.tenant.profile, job, bidder.prospect.plot).work
+}
+
+// A household bids from the job that it has. If it needs an opening, it takes the next that no
+// `earlier` bidder took, and keeps any old job only if none is left.
+spec fn due_job(found: Survey, bidder: Bidder, earlier: [Bidder]) -> Cell? {
+  if bidder.tenant.use() is not :home { return none }
+  openings = list_openings(found)
+  left = openings.size - earlier.count(other => needs_opening(found, other))
+  if needs_opening(found, bidder) and left > 0 {
+    openings[left - 1]
+  } else {
+    old_job(found, bidder)
+  }
 }
 
 // It's a household with no job, or with one that's cut off from the landing.
