@@ -23,6 +23,8 @@
 10. Rules 1 to 5 hold in the twin too.
 11. `u` leaves my town exactly as it was before the stroke that it takes back. It changes the ground
     of just one cell, and never takes back a stroke of an earlier year.
+12. No household ever bids for the plot of the job that it bids from, in either town. That goes for its
+    own job and for an opening, whether or not the employer is bidding.
 
 ## Other rules that a player would notice
 - Ways cost nothing, and can be taken up again. The valley is 40 cells by 24.

@@ -55,7 +55,8 @@ Works also change who happens to come, so small differences are partly luck.
 - **Travel.** A cell of road or bridge takes a minute, and one of footpath two. Carts can't use a
   footpath. Nobody crosses a field or swims.
 - **Households** come for open jobs, and bid more the nearer a plot is to work. They like a shop
-  nearby, the river and a quiet footpath, and dislike workshops.
+  nearby, the river and a quiet footpath, and dislike workshops. They never bid for the plot that
+  their job is on.
 - **Shops** bid for the commuters who pass the door, and share them with the other shops on the way.
 - **Workshops** need a cart road to the landing. They bid less the longer it is, and the dearer the
   ground around them. They bring most of the jobs, and the river trade makes them boom and slump.
@@ -68,17 +69,17 @@ tested: what each key does, what the screen shows, and what a plot is worth to s
 the charges for travel below. It isn't proved that the program never panics.
 
 - **The highest bid wins.** Everyone who's looking bids what each vacant field is worth to them, if
-  that's at least what a field earns. The plot goes to the highest bidder who hasn't won another, and
-  that bid is the rent. This holds each year, and when the pen turns a tenant out. Who comes to bid,
-  and who wins a tie, are only tested.
+  that's at least what a field earns and it isn't the plot of their job. The plot goes to the highest
+  bidder who hasn't won another, and that bid is the rent. This holds each year, and when the pen
+  turns a tenant out. Who comes to bid, and who wins a tie, are only tested.
 - **Every bid is kept.** A tenant's auction lists each bid for the plot once, as won, lost or
   withdrawn, and doesn't change during the lease. No bid is made up. A bid is withdrawn only if its
   maker won another plot in that round, with a bid at least as high. The plot's report has a line for
   each bid.
 - **A household bids from its job.** If it has none, or the job is cut off from the landing, it bids
   from an open one, and no two bidders in a round get the same opening. If none is left, it keeps any
-  job that it had. Who has which job, which jobs are open, and that residents get them before
-  newcomers, are only tested.
+  job that it had. It never bids for the plot of the job that it bids from. Who has which job, which
+  jobs are open, and that residents get them before newcomers, are only tested.
 - **Rent follows worth.** Each year of a lease, the rent is reset to what the plot is worth to its
   tenant, going by the town before that year's moves. The tenant gives the plot up if that's less than
   a field earns, or if it's a household with no job. So no rent is less than a field earns. That a
@@ -126,7 +127,7 @@ the charges for travel below. It isn't proved that the program never panics.
 - Over decades of a large town: which newcomers come, that residents bid first, the length of
   leases, and how many tenants retire. A tenant who doesn't retire bids again.
 - On jumbled towns: that a district with no route to it changes no plot's worth, and that a resident
-  household is never shut out of a plot that a newcomer can use.
+  household has a route to work from any plot that a newcomer has one from.
 - Against a record of each year's tenants: what a building used to be, and until when.
 - That arrivals and departures are each the people who really came and went.
 - By example: the minutes that a cell takes, the amounts in an appraisal, ties, when buildings rise

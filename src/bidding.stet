@@ -22,7 +22,8 @@ pub fn market_of(map: Land, book: Register, found: Survey, trade: Int) -> Market
   }
 }
 
-pub data Bidder { tenant: Tenant, prospect: Prospect }
+// `job` is the workplace that a household bids from.
+pub data Bidder { tenant: Tenant, job: Cell?, prospect: Prospect }
 
 // Returns every seeker, in the order that they bid in.
 pub fn list_bidders(market: Market, book: Register) -> List<Bidder> {
@@ -49,9 +50,9 @@ pub fn list_bidders(market: Market, book: Register) -> List<Bidder> {
     invariant every i, opening in openings { opening == all_openings[i] }
 
     tenant = Tenant { id, profile: seeker.profile }
-    work = if tenant.use() is :home { job_for(seeker, market.survey, edit openings) } else { none }
-    prospect = market.prospect(seeker.profile, work, seeker.former_plot)
-    bidders.push(Bidder { tenant, prospect })
+    job = if tenant.use() is :home { job_for(seeker, market.survey, edit openings) } else { none }
+    prospect = market.prospect(seeker.profile, job, seeker.former_plot)
+    bidders.push(Bidder { tenant, job, prospect })
   }
 
   bidders
@@ -67,7 +68,9 @@ spec fn stands_for(bidder: Bidder, id: Size, seeker: Seeker) -> Bool {
 // A household measures each plot from its job.
 spec fn keeps_job(market: Market, bidder: Bidder, earlier: [Bidder]) -> Bool {
   job = due_job(market.survey, bidder, earlier)
-  bidder.prospect.work == market.prospect(bidder.tenant.profile, job, bidder.prospect.plot).work
+  bidder.job == job
+    and bidder.prospect.work
+      == market.prospect(bidder.tenant.profile, job, bidder.prospect.plot).work
 }
 
 // A household bids from the job that it has. If it needs an opening, it takes the next that no
@@ -94,14 +97,18 @@ spec fn old_job(found: Survey, bidder: Bidder) -> Cell? {
   if bidder.prospect.plot is some(home) { found.commutes[home]?.workplace } else { none }
 }
 
-// A bidder offers what a plot is worth to it, unless that's less than a field earns.
+// A bidder offers what a plot is worth to it, unless that's less than a field earns, or winning
+// would end the job that it bids from.
 pub fn Bidder.offer(self, market: Market, plot: Cell) -> Bid? {
-  claim if market.appraise(@prospect, plot) is some(terms) and appraisal.total(terms) >= farm_rent {
+  claim if @job != plot
+      and market.appraise(@prospect, plot) is some(terms)
+      and appraisal.total(terms) >= farm_rent {
     result is some(bid) and bid.bidder == @tenant and bid.amount == appraisal.total(terms)
   } else {
     result is none
   }
 
+  if @job == plot { return none }
   amount = appraisal.total(try market.appraise(@prospect, plot))
   if amount >= farm_rent { Bid { bidder: @tenant, amount } } else { none }
 }

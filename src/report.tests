@@ -105,7 +105,7 @@ test "a report says so when a tenant's route is gone" {
 }
 
 test "a shop's report gives its passers and its walk, and a way's gives its traffic" {
-  place = grown(1, 40)
+  place = grown(1, 41)
   walks = model.walks(place.land, place.land.landing)
   paths = place.survey.commutes.filter_map(daily => daily?.path)
   expect place.register.count(:shop) > 0

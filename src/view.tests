@@ -116,7 +116,7 @@ test "a decade fills a street, and the header adds up" {
 test "a town that's cut in two keeps only as many households as have a job to bid from" {
   var game = Game()
   screen = game.press("rHHHLLLjjjjddkkkkhhhhxxn")
-  expect screen.contains(" 1821 ") and screen.contains("Population 43 = 159 arrived - 116 left")
+  expect screen.contains(" 1821 ") and screen.contains("Population 43 = 160 arrived - 117 left")
 }
 
 test "the pen stops at a home, and clears it only after Enter" {
@@ -258,9 +258,9 @@ test "a bid that lost stays lost when its bidder goes on to win another plot" {
 
 test "a plot that nobody else bid for is unopposed" {
   var game = Game()
-  lines = auction_shown(game.press("rHHHLKKJJJJKKLKKJJJJdddddKKkllll"))
-  expect lines.size == 2 and lines[0] == "Auction of 1841, unopposed"
-  expect lines[1].ends_with("Holt's smithy")
+  lines = auction_shown(game.press("rHHddLxdr\rnk"))
+  expect lines.size == 2 and lines[0] == "Auction of 1830, unopposed"
+  expect lines[1].ends_with("Keane household")
 }
 
 test "a household that works at the tannery doesn't bid for the tannery's plot" {
@@ -426,7 +426,7 @@ test "the year's news counts the buildings that rose and emptied" {
 
 test "the year's news counts an empty building that's taken for another use" {
   var game = Game()
-  expect game.press("rHHddLxdr\rnk").contains("A home until 1821")
+  expect game.press("rHHdLxdr\rnhhhhk").contains("A home until 1811")
   expect game.press("").contains("2 changed use")
 }
 
@@ -486,14 +486,14 @@ test "t switches to the town without the latest works, and leaves the cursor whe
   var game = Game()
   game.press(two_works)
   hers = game.go_to(at(20, 14))
-  expect hers.contains("Joshi's butchery") and hers.contains("Rent £115,") and hers.contains("═")
+  expect hers.contains("Tate's pharmacy") and hers.contains("Rent £170,") and hers.contains("═")
   expect not hers.contains("Without the works")
 
   twin = game.press("t")
   expect twin.contains("Without the works of 1820") and not twin.contains("═")
-  expect twin.contains("Population 94 = 171 arrived - 77 left")
-  expect twin.contains("Sato household") and twin.contains("Rent £21,")
-  expect twin.contains("Auction of 1825, 50 bids")
+  expect twin.contains("Population 91 = 180 arrived - 89 left")
+  expect twin.contains("Banks's ropewalk") and twin.contains("Rent £32,")
+  expect twin.contains("Auction of 1829, 26 bids")
   expect game.press("t") == hers
 }
 
@@ -501,8 +501,8 @@ test "the years run in both towns, whichever is shown" {
   var game = Game()
   twin = game.press("{two_works}trn")
   expect twin.contains("Without the works of 1820")
-  expect twin.contains("Population 99 = 177 arrived - 78 left")
-  expect game.press("t").contains("Population 190 = 283 arrived - 93 left")
+  expect twin.contains("Population 89 = 183 arrived - 94 left")
+  expect game.press("t").contains("Population 184 = 292 arrived - 108 left")
 }
 
 test "but for its banner, the twin looks just like a game that never had those works" {
@@ -596,7 +596,7 @@ test "[ says which works it chose, in either town" {
   var game = Game((80, 24))
   expect game.press("{two_works}[").contains("The works of 1800 are chosen.")
   twin = game.press("]t[")
-  expect twin.contains("Without the works of 1800") and twin.contains("Population 98 ")
+  expect twin.contains("Without the works of 1800") and twin.contains("Population 99 ")
   expect twin.contains("This year: ") and twin.contains("q quit")
 }
 
@@ -609,11 +609,11 @@ test "the twin without the first works is the town of the later ones alone" {
 
 test "in the twin, a later stroke follows the rules for the twin's ground and turns its tenant out" {
   var game = Game()
-  expect game.press("rHHHdLLxddtk").contains("Ives's butchery")
-  expect game.press("jtf\rkkn[").contains("Population 34 ")
+  expect game.press("rHHHdLLxddtk").contains("Vance household")
+  expect game.press("tfj\rn[").contains("Population 61 ")
   twin = game.press("t")
   expect twin.contains(" 1831 ") and twin.contains("Without the works of 1810")
-  expect twin.contains("Population 112 = 190 arrived - 78 left")
+  expect twin.contains("Population 89 = 183 arrived - 94 left")
   expect game.go_to(at(15, 13)).contains(" Road") and game.press("t").contains(" Footpath")
   expect game.press("tk").contains(" Footpath")
 }
@@ -636,14 +636,14 @@ test "w sets the two towns' figures side by side, whichever is shown" {
   expect screen.contains("What the works of 1820 did") and screen.contains("partly luck.")
   expect table_shown(screen) == [
     "With Without Difference",
-    "Population 184 94 +90",
-    "Homes 46 24 +22",
-    "Shops 6 3 +3",
+    "Population 196 91 +105",
+    "Homes 48 24 +24",
+    "Shops 4 3 +1",
     "Workshops 6 5 +1",
     "Empty buildings 0 0 0",
-    "Mean commute 10.4 8.0 +2.4",
-    "Mean rent 34.4 35.2 -0.8",
-    "Total rent 1997 1126 +871",
+    "Mean commute 10.4 9.5 +0.9",
+    "Mean rent 35.8 38.1 -2.3",
+    "Total rent 2078 1219 +859",
   ]
   expect not game.press(each("w", escape)).contains("What the works")
 }
@@ -652,7 +652,7 @@ test "w compares with the works that are chosen" {
   var game = Game((80, 24))
   screen = game.press("{two_works}{each("[", "[[")}w")
   expect screen.contains("What the works of 1800 did")
-  expect column_shown(screen, 1) == "98 26 0 2 0 6.3 34.6 969"
+  expect column_shown(screen, 1) == "99 26 0 2 0 6.3 34.5 965"
 }
 
 // One cell of road in 1820, which is cut off from the rest.
@@ -689,8 +689,8 @@ fn Game.reading_at(edit self, column: Int, row: Int) -> Text? {
 test "coloring 6 is her rent minus the twin's, whichever town is shown" {
   var game = Game((80, 24))
   expect game.press("{two_works}6{each("", "t")}").contains("Rent added by works of 1820")
-  expect game.reading_at(20, 14) == "94" and game.reading_at(15, 12) == "-24"
-  expect game.reading_at(23, 12) == "46" and game.reading_at(7, 14) == "0"
+  expect game.reading_at(20, 14) == "138" and game.reading_at(17, 12) == "-42"
+  expect game.reading_at(23, 12) == "46" and game.reading_at(9, 14) == "0"
   expect game.reading_at(10, 13) is none
 }
 
@@ -747,7 +747,7 @@ test "the header always ends with the cursor's column and row" {
 test "the map's numbers have a space between them, and its ways have no gaps" {
   var game = Game((80, 24))
   screen = game.press("{two_works}HHH2")
-  expect screen.contains(" 54 45 38 40 ") and screen.contains("━━━◆◆◆═════════━━━")
+  expect screen.contains(" 54 45 41 38 ") and screen.contains("━━━◆◆◆═════════━━━")
 }
 
 test "the whole valley fits 114 by 28, or 154 by 29 in any coloring" {
@@ -843,19 +843,19 @@ test "a slip that's taken back leaves the town and the comparison as they were" 
   screen = game.press("w")
   expect screen.contains("What the works of 1800 did")
   expect table_shown(screen)[1] == "Population 108 6 +102"
-  expect game.press("wdd").contains("Population 94 = 171 arrived - 77 left")
+  expect game.press("wdd").contains("Population 91 = 180 arrived - 89 left")
 }
 
 test "u chooses this year's works, or if none are left, those that were chosen before them" {
   (keys, year, figures) = each(
-    ("uw", 1830, "184 184 0"),
-    ("[uw", 1830, "184 184 0"),
-    ("uuw", 1800, "184 98 +86"),
-    ("uu]]w", 1820, "184 94 +90"),
-    ("u[uw", 1800, "184 98 +86"),
-    ("u[[uw", 1800, "184 98 +86"),
-    ("[luuuw", 1800, "184 98 +86"),
-    ("uu]ruw", 1820, "184 94 +90"),  // That's a new first stroke.
+    ("uw", 1830, "196 196 0"),
+    ("[uw", 1830, "196 196 0"),
+    ("uuw", 1800, "196 99 +97"),
+    ("uu]]w", 1820, "196 91 +105"),
+    ("u[uw", 1800, "196 99 +97"),
+    ("u[[uw", 1800, "196 99 +97"),
+    ("[luuuw", 1800, "196 99 +97"),
+    ("uu]ruw", 1820, "196 91 +105"),  // That's a new first stroke.
   )
   var game = Game((80, 24))
   screen = game.press("{two_works}[KKrl{keys}")
