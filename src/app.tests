@@ -1,5 +1,6 @@
 // Plays drawn games, and compares both towns with a plain model that's written from NOTES.md.
 import random
+import ./land { Ground }
 import ./model
 
 type Action = walk(Direction) | pen(Work) | enter | year | step(Toward) | switch | undo
@@ -61,25 +62,46 @@ fn drawn_game(seed: Int) -> List<Action> {
   actions
 }
 
-data Stroke { year: Int, cell: Cell, work: Work }
+// A stroke or a pass.
+data Mark { year: Int, cell: Cell, work: Work }
 
 // The model finds a stroke by watching the ground, and not from the app's own record.
-fn stroke_between(before: Town, after: Town) -> Stroke? {
+fn stroke_between(before: Town, after: Town) -> Mark? {
   for cell, ground in after.land.grounds {
     if ground == before.land.grounds[cell] { continue }
     work = Work.from_name(ground.name) else :removal
-    return Stroke { year: after.year, cell, work }
+    return Mark { year: after.year, cell, work }
   }
 
   none
 }
 
-fn grown(seed: Int, strokes: [Stroke], until: Int) -> Town {
+// It finds a pass by watching the pen. Call this only if the action made no stroke.
+fn pass_made(action: Action, was_at: Cell, after: App) -> Mark? {
+  work = try after.pen
+  has_arrived = action is :pen(_) or after.cursor != was_at
+  if not has_arrived or not needs_no_change(work, after.town.land.grounds[after.cursor]) {
+    return none
+  }
+
+  Mark { year: after.town.year, cell: after.cursor, work }
+}
+
+table needs_no_change(work: Work, ground: Ground) -> Bool {
+  _                    | :landing         => true
+  :removal             | :field or :river => true
+  :removal             | _                => false
+  _                    | :road or :bridge => true
+  :footpath or :bridge | :footpath        => true
+  _                    | _                => false
+}
+
+fn grown(seed: Int, marks: [Mark], until: Int) -> Town {
   var place = Town(seed, Land(seed))
   loop {
-    for stroke in strokes {
-      if stroke.year == place.year {
-        place.lay(stroke.cell, stroke.work) catch _ {}
+    for mark in marks {
+      if mark.year == place.year {
+        place.lay(mark.cell, mark.work) catch _ {}
       }
     }
 
@@ -88,45 +110,57 @@ fn grown(seed: Int, strokes: [Stroke], until: Int) -> Town {
   }
 }
 
-test "whatever she does, her town has every stroke, and the twin all but the chosen ones" (
+test "whatever she does, her town has every stroke, and the twin all that she drew in other works" (
   seed: u16,
 ) {
-  var state = App.new(seed), strokes = List<Stroke>(), chosen: Int? = none
-  var past = List<(Town, Int?)>()  // her town and the chosen works, before each stroke of this year
+  var state = App.new(seed), strokes = List<Mark>(), chosen: Int? = none
+  var marks = List<Mark>()  // the strokes and the passes
+
+  // Her town, the chosen works and the marks, before each stroke of this year.
+  var past = List<(Town, Int?, List<Mark>)>()
   for action in drawn_game(seed) {
-    (before, was_chosen) = (copy state.town, chosen)
+    (before, was_at, was_chosen) = (copy state.town, state.cursor, chosen)
     is_looking = action is :step(_) | :switch or (state.is_twin_shown and action is not :year)
     undone = if action is :undo and not is_looking { past.pop() } else { none }
     state.act(action)
     if is_looking or (action is :undo and undone is none) { expect state.town == before }
     if action is :step(toward) and chosen is some(year) { chosen = stepped(strokes, year, toward) }
-    if undone is some((earlier_town, earlier_choice)) {
+    if undone is some((earlier_town, earlier_choice, earlier_marks)) {
       expect state.town == earlier_town and strokes.pop()?.cell == state.cursor
       chosen = if past.is_empty() { earlier_choice } else { before.year }
+      marks = earlier_marks
     } else if stroke_between(before, state.town) is some(stroke) {
-      past.push((before, chosen))
+      past.push((before, chosen, marks))
       strokes.push(stroke)
+      marks.push(stroke)
       chosen = stroke.year
+    } else if pass_made(action, was_at, state) is some(pass) {
+      expect state.town == before
+      marks.push(pass)
     }
 
     if action is :year { past.clear() }
     expect state.twin?.works_year == chosen
-    if chosen != was_chosen or action is :year or undone is not none { check_twin(state, strokes) }
+    if chosen != was_chosen or action is :year or undone is not none {
+      check_twin(state, strokes, marks)
+    }
   }
 
-  check_twin(state, strokes)
+  check_twin(state, strokes, marks)
   expect state.town == grown(seed, strokes, state.town.year)
 }
 
-fn stepped(strokes: [Stroke], chosen: Int, toward: Toward) -> Int {
+fn stepped(strokes: [Mark], chosen: Int, toward: Toward) -> Int {
   years = Set.of(strokes.map(stroke => stroke.year)).keys()
   at = years.find(chosen) else panic("that year has no works")
   years.get(if toward is :earlier { at - 1 } else { at + 1 }) else chosen
 }
 
-fn check_twin(state: App, strokes: [Stroke]) {
+fn check_twin(state: App, strokes: [Mark], marks: [Mark]) {
   twin = state.twin else return
-  others = strokes.filter(stroke => stroke.year != twin.works_year)
+  others = marks.filter(
+    mark => mark.year != twin.works_year and strokes.any(stroke => stroke.year == mark.year)
+  )
   expect twin.town == grown(state.town.seed, others, state.town.year)
 }
 
