@@ -17,9 +17,9 @@
 6. I lay only roads, bridges and footpaths, and nobody else changes them. Buildings stand only on
    fields.
 7. The same seed and keys grow the same town.
-8. The twin is exactly the town that I'd have had without the chosen works, whenever I chose them and
-   whatever I looked at before.
-9. Looking and comparing never change my town.
+8. The twin is exactly the town that my other years' strokes and passes would have grown, whenever I
+   chose the works and whatever I looked at before.
+9. Passes, looking and comparing never change my town.
 10. Rules 1 to 5 hold in the twin too.
 11. `u` leaves my town exactly as it was before the stroke that it takes back. It changes the ground
     of just one cell, and never takes back a stroke of an earlier year.
@@ -79,9 +79,14 @@
 - A stroke is a use of the pen that changed a cell's ground in the player's town. A year's works are
   all of its strokes that `u` hasn't taken back, even if they undo each other. Any stroke chooses the
   latest works, and `[` and `]` stop at the ends.
-- The twin gets every other stroke, with the same pen, cell, year and order. There a stroke follows
-  the pen's rules for the twin's ground. If it changes that, it turns out any tenant. Otherwise it
-  does nothing. Past the end of a bridge, a stroke's pen is the road or footpath that it went on as.
+- A pass is any pen being put down on, or moving onto, a cell that needs no change in her town. An
+  obstacle isn't one, and nor is Enter or a move that the map's edge stops. In a year that has strokes,
+  its passes belong to its works, whether before or after the first stroke. In any other year they
+  count for nothing. A pass never changes which works are chosen.
+- The twin gets every stroke and pass of the other works, with the same pen, cell, year and order.
+  There each follows the pen's rules for the twin's ground. If it changes that, it turns out any
+  tenant. Otherwise it does nothing, as when a road's pen passed over a bridge that the twin lacks.
+  Past the end of a bridge, the pen is the road or footpath that it went on as.
 - `t` lifts the pen, and leaves the cursor, the coloring and the clock alone. `w`, `[` and `]` leave
   the pen as it is.
 - While the twin is shown, the bottom line says "Without the works of 1820". `r`, `b`, `f`, `x` and
@@ -96,6 +101,8 @@
 - `u` takes back the present year's latest stroke, one each time, and there's no redo. It lifts the
   pen, puts the cursor on that cell and says "Took back the stroke at 15,13." It leaves the coloring
   and the clock alone.
+- The passes since that stroke go with it. Earlier ones stay, and if the year has no stroke left, they
+  count again once it has another.
 - An empty building that the stroke cleared stands again. A tenant whom it turned out has the same
   plot, lease and auction again, and no longer counts as having left.
 - If the year still has strokes, its works are chosen. Otherwise those that were chosen just before

@@ -35,13 +35,19 @@ to see who won it, who lost it and who withdrew, and press `2` to see the rents.
 which gets back its ground, and any building or tenant that the stroke cleared. It doesn't reach an
 earlier year, and there's no redo.
 
-The stroke is no longer among the year's works. If the year has others, its works are chosen. If not,
-you're back to the works that you were comparing before its first stroke.
+The stroke is no longer among the year's works, and nor is anything that the pen has passed over since.
+If the year has other strokes, its works are chosen. If not, you're back to the works that you were
+comparing before its first stroke.
 
 ## What a road did
 A year's works are all that you laid or took up in it. One year's works are chosen, and laying or
 taking up anything chooses the latest. A twin town grows from the same seed with all of your works
 but those, and the years run in both.
+
+The twin gets the whole line that you drew, even where the pen only *passed* over a cell that needed no
+change in your town. So a street that crosses the chosen road is unbroken in the twin. That has a
+limit: if you retrace a chosen road with the pen down, in a year with other works, the twin gets that
+road then. Lift the pen to avoid it. In a year when you lay and take up nothing, passes don't count.
 
 `t` shows the twin, which you can inspect and color but not change. Coloring 6 is your rent minus the
 twin's, where a plot with no tenant counts as £8. Coloring 7 is the minutes saved on foot from the

@@ -48,8 +48,9 @@ pub type App {
   // Each of this year's strokes can be taken back, as far as the twin from before the first.
   claim history.are_before(@events, @town.year + 1)
   claim history.are_undoable(@town.seed, @events, @town.year, @undos)
-  claim @undos.size <= @events.size
-    and is_twin(@earlier_twin, @town.seed, @events[..@events.size - @undos.size])
+  claim if not @undos.is_empty() {
+    is_twin(@earlier_twin, @town.seed, history.before_strokes(@events, @undos.size))
+  }
 
   // The works that were chosen before a year's first stroke are remembered, whatever she does next.
   claim every method except [step_works, run_years] {
@@ -87,12 +88,12 @@ pub type App {
 
 // Her town is the one that all of the events grow, and the twin lacks just the chosen works.
 spec fn are_grown(hers: Town, twin: Box<Twin>?, events: [Event]) -> Bool {
-  identical(some(hers), history.grown(hers.seed, events, none)) and is_twin(twin, hers.seed, events)
+  identical(some(hers), history.grown(hers.seed, events)) and is_twin(twin, hers.seed, events)
 }
 
 spec fn is_twin(twin: Box<Twin>?, seed: Int, events: [Event]) -> Bool {
   if twin is some(other) {
-    identical(some(other.town), history.grown(seed, events, other.works_year))
+    identical(some(other.town), history.grown_twin(seed, events, other.works_year))
   }
 }
 
@@ -154,24 +155,28 @@ pub fn App.clear_plot(edit self) {
 }
 
 fn App.lay_here(edit self) {
-  // It's a stroke just if it changes the ground, and any stroke chooses the latest works.
-  claim if @town.land.grounds[@cursor] == (old @town).land.grounds[@cursor] {
-    identical(self, old self)
-  } else {
-    @pen is some(used)
-      and @events == old @events + [Event.stroke(@town.year, @cursor, used)]
+  // It's a stroke just if it changes the ground, and any stroke chooses the latest works. Otherwise
+  // it's a pass, which changes neither her town nor the choice.
+  claim match @pen {
+    none => identical(self, old self)
+    some(used) if @town.land.grounds[@cursor] == (old @town).land.grounds[@cursor] => @events
+        == old @events + [Event.pass(@town.year, @cursor, used)]
+      and identical(@town, old @town)
+      and @twin?.works_year == (old @twin)?.works_year
+    some(used) => @events == old @events + [Event.stroke(@town.year, @cursor, used)]
       and @twin?.works_year == @town.year
   }
 
   work = @pen else return
-  before = copy @town
+  (year, before) = (@town.year, copy @town)
+  is_first = not history.has_works(@events, year)
   @town.lay(@cursor, work) catch refusal {
     if refusal is not :no_change { panic("any other refusal is an obstacle") }
+    @events.push(:pass(year, @cursor, work))
+    if not is_first and edit @twin is some(twin) { twin.lay(year, @cursor, work) }
     return
   }
 
-  year = @town.year
-  is_first = not history.has_works(@events, year)
   @events.push(:stroke(year, @cursor, work))
   @undos.push(before.prepare_undo(@cursor))
   if is_first {
@@ -184,13 +189,14 @@ fn App.lay_here(edit self) {
   }
 }
 
-// Takes back the latest stroke of the present year.
+// Takes back the latest stroke of the present year, along with any passes since.
 pub fn App.take_back(edit self) {
   // The stroke leaves the record, so both towns are as if it had never been made.
   claim if not old @is_twin_shown
-      and (old @events).last() is some(:stroke(year, cell, _))
+      and history.latest_stroke(old @events) is some(at)
+      and (old @events)[at] is :stroke(year, cell, _)
       and year == (old @town).year {
-    @events == (old @events)[..(old @events).size - 1]
+    @events == (old @events)[..at]
       and land.differ_just_at(@town.land, (old @town).land, cell)
       and @cursor == cell
       and @pen is none
@@ -210,7 +216,8 @@ pub fn App.take_back(edit self) {
   // The past is never rewritten.
   claim @town.year == (old @town).year
   claim every at, event in old @events {
-    (event is :stroke(year, _, _) and year == @town.year) or @events.get(at) == some(event)
+    (event is :stroke(year, _, _) | :pass(year, _, _) and year == @town.year)
+      or @events.get(at) == some(event)
   }
 
   if @is_twin_shown {
@@ -224,7 +231,7 @@ pub fn App.take_back(edit self) {
   }
 
   @town.take_back(undo)
-  _ = @events.pop()
+  @events.truncate(history.latest_stroke(@events) else panic("each undo has its stroke"))
   @pen = none
   @cursor = undo.cell
   @notice = :taken_back(undo.cell)

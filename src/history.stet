@@ -3,9 +3,13 @@ import ./grid { Cell }
 import ./land { Land, Work }
 import ./town { Town, Undo }
 
-// A stroke is a use of the pen that changed a cell's ground in her town. A year's works are all of
-// its strokes.
-pub type Event = stroke(year: Int, cell: Cell, work: Work) | new_year
+// A stroke is a use of the pen that changed a cell's ground in her town, and a pass is one on a
+// cell that needed no change. A year has works if it has strokes, and then its passes are among
+// them.
+pub type Event =
+  | stroke(year: Int, cell: Cell, work: Work)
+  | pass(year: Int, cell: Cell, work: Work)
+  | new_year
 
 // Returns the year of each stroke.
 pub fn stroke_years(events: [Event]) -> List<Int> {
@@ -16,57 +20,109 @@ pub fn has_works(events: [Event], year: Int) -> Bool {
   events.any(event => event is :stroke(made, _, _) and made == year)
 }
 
+pub fn latest_stroke(events: [Event]) -> Size? {
+  events.find_last_where(event => event is :stroke(_, _, _))
+}
+
 // The town that she'd have had without the works of `works_year`.
 pub data Twin { works_year: Int, town: Town }
 
 // This takes as long as it took to grow her own town.
 pub fn Twin.new(seed: Int, events: [Event], works_year: Int) -> Twin {
   claim result.works_year == works_year
-  claim identical(some(result.town), grown(seed, events, works_year))
+  claim identical(some(result.town), grown_twin(seed, events, works_year))
 
-  var place = Town(seed, Land(seed))
+  years = Set.of(stroke_years(events))
+  var twin = Twin { works_year, town: Town(seed, Land(seed)) }
   for done, event in events {
-    invariant identical(some(place), grown(seed, events[..done], works_year))
+    invariant twin.works_year == works_year
+    invariant identical(some(twin.town), replayed(seed, events[..done], events, works_year))
 
     match event {
-      :new_year => place.run_year()
-      :stroke(year, cell, work) => if year != works_year {
-        // The ground may not be what it was in her town. If it refuses the pen, nothing happens.
-        place.lay(cell, work) catch _ {}
-      }
+      :new_year => twin.town.run_year()
+      :stroke(year, cell, work) => twin.lay(year, cell, work)
+      :pass(year, cell, work) => if years.has(year) { twin.lay(year, cell, work) }
     }
   }
 
-  Twin { works_year, town: place }
+  twin
 }
 
-// The town that these events grow from a seed, leaving out any strokes of the year `without`. It's
-// none only if growing it would panic.
-pub spec fn grown(seed: Int, events: [Event], without: Int?) -> Town? {
+// Gives the twin a stroke or a pass of that year's works, unless they're the ones that it lacks.
+pub fn Twin.lay(edit self, year: Int, cell: Cell, work: Work) {
+  if year == @works_year { return }
+
+  // The ground may not be what it was in her town. If it refuses the pen, nothing happens.
+  @town.lay(cell, work) catch _ {}
+}
+
+// Her town, as these events grow it from a seed. It's none only if growing it would panic, or if
+// one of the passes would have changed it.
+pub spec fn grown(seed: Int, events: [Event]) -> Town? {
   last = events.last() else return founded(seed)
-  place = try grown(seed, events[..events.size - 1], without)
+  place = try grown(seed, events[..events.size - 1])
   match last {
     :new_year => after_year(place)
-    :stroke(year, cell, work) => if without == year {
+    :stroke(_, cell, work) => after_stroke(place, cell, work)
+    :pass(_, cell, work) => if identical(after_stroke(place, cell, work), some(place)) {
       place
     } else {
-      after_stroke(place, cell, work)
+      none
     }
   }
 }
 
-// The events end with all of the strokes of `year`, and each has an undo that leads back to the
-// town of the events before it.
+// The town that these events grow, leaving out the works of the year `without`.
+pub spec fn grown_twin(seed: Int, events: [Event], without: Int) -> Town? {
+  replayed(seed, events, events, without)
+}
+
+// `events` are the start of `record`. All of that is needed, since a pass counts even if its year's
+// first stroke comes after it.
+spec fn replayed(seed: Int, events: [Event], record: [Event], without: Int) -> Town? {
+  last = events.last() else return founded(seed)
+  place = try replayed(seed, events[..events.size - 1], record, without)
+  match last {
+    :new_year => after_year(place)
+    :stroke(year, cell, work) => if year != without {
+      after_stroke(place, cell, work)
+    } else {
+      place
+    }
+    :pass(year, cell, work) => if year != without and has_works(record, year) {
+      after_stroke(place, cell, work)
+    } else {
+      place
+    }
+  }
+}
+
+// The events end with all of the strokes of `year`, and the passes among and after them. Each
+// stroke has an undo that leads back to the town of the events before it.
 pub spec fn are_undoable(seed: Int, events: [Event], year: Int, undos: [Undo]) -> Bool {
   undo = undos.last() else return are_before(events, year)
-  some(:stroke(made, cell, _)) = events.last() else return false
+  last = events.last() else return false
   earlier = events[..events.size - 1]
-  made == year
-    and cell == undo.cell
-    and grown(seed, events, none) is some(after)
-    and undo.fits(after)
-    and identical(some(undo.before), grown(seed, earlier, none))
-    and are_undoable(seed, earlier, year, undos[..undos.size - 1])
+  match last {
+    :new_year => false
+    :pass(made, _, _) => made == year and are_undoable(seed, earlier, year, undos)
+    :stroke(made, cell, _) => made == year
+      and cell == undo.cell
+      and grown(seed, events) is some(after)
+      and undo.fits(after)
+      and identical(some(undo.before), grown(seed, earlier))
+      and are_undoable(seed, earlier, year, undos[..undos.size - 1])
+  }
+}
+
+// The events as they were just before the last `count` strokes.
+pub spec fn before_strokes(events: [Event], count: Int) -> [Event] {
+  if count <= 0 { return events }
+  last = events.last() else return events
+  before_strokes(
+    events[..events.size - 1],
+    if last is :stroke(_, _, _) { count - 1 } else { count },
+  )
 }
 
 pub spec fn are_before(events: [Event], year: Int) -> Bool {
@@ -77,14 +133,15 @@ pub spec fn are_before(events: [Event], year: Int) -> Bool {
 
 // Leaving out a year that has no works changes nothing.
 pub proof fn without_no_works(seed: Int, events: [Event], year: Int) {
-  require not has_works(events, year)
+  require not has_works(events, year) and grown(seed, events) is not none
 
-  claim identical(grown(seed, events, year), grown(seed, events, none))
+  claim identical(grown_twin(seed, events, year), grown(seed, events))
 
   if not events.is_empty() { without_no_works(seed, events[..events.size - 1], year) }
 }
 
-// Only `grown` uses these three. Their results are optional, so that a proof reads a panic as none.
+// Only the specs use these three. Their results are optional, so that a proof reads a panic as
+// none.
 fn founded(seed: Int) -> Town? { Town(seed, Land(seed)) }
 
 fn after_year(take place: Town) -> Town? {
