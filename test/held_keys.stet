@@ -1,0 +1,61 @@
+// Goes through the years of works with [ and ], in a valley of streets that's a century old. Each
+// run of presses has to take about as long as a few single ones.
+import ./player { Game }
+
+// Every fifth year has works.
+fn grow_town(edit game: Game, decades: Int) {
+  street = "r{"l".repeat(39)}b{"h".repeat(39)}rjjj"
+  game.press("HHHHKKK{street.repeat(8)}LLrKKKKKrLLLLrJJJJJrLLJJ?", "You lay the ways")
+  game.type_keys("?")
+  for decade in 1..=decades {
+    game.press("rrnnnnnxxnnnnn", " {1800 + 10 * decade}  paused")
+  }
+}
+
+fn time<E>(action: fn() fails E) -> Duration {
+  start = Clock.monotonic()
+  action()
+  Clock.monotonic() - start
+}
+
+fn expect_within<E>(limit: Duration, what: Str, action: fn() fails E) {
+  taken = time(action)
+  Console.print("{what} took {taken}")
+  if taken > limit { panic("that's more than {limit}") }
+}
+
+pub fn play(decades: Int) {
+  var game = Game()
+  grow_town(edit game, decades)
+  (latest, steps) = (1795 + 10 * decades, 2 * decades - 1)
+
+  // A slow machine or build is allowed the time of three single presses.
+  one_press = time(() => game.press("[w", "What the works of {latest - 5} did"))
+  limit = max(10s, one_press * 3)
+  Console.print("one press took {one_press}")
+
+  (back, forward) = ("[".repeat(steps), "]".repeat(steps))
+  expect_within(limit, "going back", () => game.press("w{back}w", "What the works of 1800 did"))
+  expect_within(limit, "going forward in the twin", () => {
+    game.press("wt6{forward}", "Rent added by works of {latest}")
+  })
+
+  expect_within(limit, "holding the key", () => {
+    game.hold("[", steps - 1)
+    game.wait_for("Without the works of 1805")
+  })
+
+  // The years at their fastest leave little time between keys.
+  game.press("+ ", "▶ fast")
+  expect_within(limit, "holding it while the years run", () => {
+    game.hold("]", steps - 2)
+    game.wait_for("Without the works of {latest - 5}")
+  })
+
+  expect_within(limit, "Ctrl-C", () => {
+    game.type_keys("{back}\x03")
+    game.expect_exit(130)
+  })
+}
+
+fn main() { play(10) }
