@@ -252,6 +252,10 @@ fn App.ask_for_works(edit self) -> Int? {
 pub fn App.step_works(edit self, toward: Toward) {
   claim identical(@earlier_twin, old @earlier_twin)
 
+  // She waits for none of the years that she passes through, however old the town is.
+  claim Town.run_year never called
+  claim Town.lay never called
+
   chosen = @ask_for_works() else return
   years = history.stroke_years(@events)
   next = match toward {
