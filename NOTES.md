@@ -17,8 +17,9 @@
 6. I lay only roads, bridges and footpaths, and nobody else changes them. Buildings stand only on
    fields.
 7. The same seed and keys grow the same town.
-8. The twin is exactly the town that my other years' strokes and passes would have grown, whenever I
-   chose the works and whatever I looked at before.
+8. The twin is exactly the town that my other years' strokes and passes would have grown, whenever and
+   however quickly I chose the works, and whatever I looked at before. No year's twin or figures are
+   ever shown under another's name.
 9. Passes, looking and comparing never change my town.
 10. Rules 1 to 5 hold in the twin too.
 11. `u` leaves my town exactly as it was before the stroke that it takes back. It changes the ground
@@ -96,6 +97,11 @@
   the pen, and colorings 6 and 7 measure nothing.
 - In her own town, `[` and `]` say which works are chosen. What a key says takes the place of the
   news until the next key, or for three seconds if the years are running.
+- Each press of `[` or `]` moves one year of works, but a run of them grows only the twin that she
+  stops at. The run is over after a tenth of a second with no key, or at any other key, which then
+  acts on that twin. Ctrl-C doesn't wait for one that hasn't been begun.
+- Until then the earlier twin stays, under its own name. If it's shown, or coloring 6 or 7 is, the
+  screen says "Growing the twin for 1800…".
 
 ### Taking back
 - `u` takes back the present year's latest stroke, one each time, and there's no redo. It lifts the

@@ -53,7 +53,8 @@ road then. Lift the pen to avoid it. In a year when you lay and take up nothing,
 twin's, where a plot with no tenant counts as £8. Coloring 7 is the minutes saved on foot from the
 landing, with `**` where the works opened a route and `XX` where they cut one off. `w` sets the two
 towns' figures side by side. Choosing other works grows the twin again, which takes a few seconds in
-a large town that's centuries old.
+a large town that's centuries old. You can hold `[` or `]` down, and wait only for the year that you
+stop at.
 
 Works also change who happens to come, so small differences are partly luck.
 

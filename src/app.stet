@@ -24,7 +24,10 @@ pub type Toward = earlier | later
 
 pub type App {
   pub readonly town: Town,
+  pub readonly chosen: Int? = none,  // the year of the chosen works
   // There's none until there are works. It's boxed, since two towns are too much for the stack.
+  // After `step_works` it's still the twin of the earlier choice, until `grow_twin`. So whatever
+  // shows it has to name it by its own `works_year`.
   pub readonly twin: Box<Twin>? = none,
   pub readonly is_twin_shown: Bool = false,
   pub readonly cursor: Cell,
@@ -44,6 +47,7 @@ pub type App {
   earlier_twin: Box<Twin>? = none,
 }
   claim are_grown(@town, @twin, @events)
+  claim (@chosen is none) == (@twin is none)
 
   // Each of this year's strokes can be taken back, as far as the twin from before the first.
   claim history.are_before(@events, @town.year + 1)
@@ -54,10 +58,8 @@ pub type App {
 
   // The works that were chosen before a year's first stroke are remembered, whatever she does next.
   claim every method except [step_works, run_years] {
-    identical(
-      twin_before_strokes(@twin, @earlier_twin, @undos),
-      twin_before_strokes(old @twin, old @earlier_twin, old @undos),
-    )
+    chosen_before_strokes(@chosen, @earlier_twin, @undos)
+      == chosen_before_strokes(old @chosen, old @earlier_twin, old @undos)
   }
 
   // Looking and comparing never change her town. While the twin is shown, only the years do.
@@ -86,7 +88,7 @@ pub type App {
     identical(@town.register, (old @town).register)
   }
 
-// Her town is the one that all of the events grow, and the twin lacks just the chosen works.
+// Her town is the one that all of the events grow, and the twin lacks just the works that it names.
 spec fn are_grown(hers: Town, twin: Box<Twin>?, events: [Event]) -> Bool {
   identical(some(hers), history.grown(hers.seed, events)) and is_twin(twin, hers.seed, events)
 }
@@ -97,8 +99,8 @@ spec fn is_twin(twin: Box<Twin>?, seed: Int, events: [Event]) -> Bool {
   }
 }
 
-spec fn twin_before_strokes(twin: Box<Twin>?, earlier: Box<Twin>?, undos: [Undo]) -> Box<Twin>? {
-  if undos.is_empty() { twin } else { earlier }
+spec fn chosen_before_strokes(chosen: Int?, earlier: Box<Twin>?, undos: [Undo]) -> Int? {
+  if undos.is_empty() { chosen } else { earlier?.works_year }
 }
 
 pub fn App.new(seed: Int) -> App {
@@ -157,17 +159,20 @@ pub fn App.clear_plot(edit self) {
 fn App.lay_here(edit self) {
   // It's a stroke just if it changes the ground, and any stroke chooses the latest works. Otherwise
   // it's a pass, which changes neither her town nor the choice.
-  claim match @pen {
-    none => identical(self, old self)
-    some(used) if @town.land.grounds[@cursor] == (old @town).land.grounds[@cursor] => @events
-        == old @events + [Event.pass(@town.year, @cursor, used)]
+  claim if @pen is not some(used) {
+    identical(self, old self)
+  } else if @town.land.grounds[@cursor] == (old @town).land.grounds[@cursor] {
+    @events == old @events + [Event.pass(@town.year, @cursor, used)]
       and identical(@town, old @town)
-      and @twin?.works_year == (old @twin)?.works_year
-    some(used) => @events == old @events + [Event.stroke(@town.year, @cursor, used)]
-      and @twin?.works_year == @town.year
+      and @chosen == old @chosen
+  } else {
+    @events == old @events + [Event.stroke(@town.year, @cursor, used)]
+      and @chosen == @town.year
+      and @twin?.works_year == @chosen
   }
 
   work = @pen else return
+  @grow_twin()  // It may be kept for `take_back`.
   (year, before) = (@town.year, copy @town)
   is_first = not history.has_works(@events, year)
   @town.lay(@cursor, work) catch refusal {
@@ -179,6 +184,7 @@ fn App.lay_here(edit self) {
 
   @events.push(:stroke(year, @cursor, work))
   @undos.push(before.prepare_undo(@cursor))
+  @chosen = year
   if is_first {
     // Until a year's first stroke her town is its own twin, so there's no need to grow one.
     proof history.without_no_works(@town.seed, old @events, year)
@@ -200,7 +206,8 @@ pub fn App.take_back(edit self) {
       and land.differ_just_at(@town.land, (old @town).land, cell)
       and @cursor == cell
       and @pen is none
-      and @twin?.works_year
+      and @twin?.works_year == @chosen
+      and @chosen
         == if history.has_works(@events, year) {
           some(year)
         } else {
@@ -240,12 +247,14 @@ pub fn App.take_back(edit self) {
   } else if @twin?.works_year != @town.year {
     @twin = Box.of(Twin(@town.seed, @events, @town.year))
   }
+
+  @chosen = @twin?.works_year
 }
 
 // Returns the year of the chosen works, or else tells the player that there are none.
 fn App.ask_for_works(edit self) -> Int? {
-  if @twin is none { @notice = :no_works }
-  @twin?.works_year
+  if @chosen is none { @notice = :no_works }
+  @chosen
 }
 
 // Chooses the nearest year that has works, and stops at the ends.
@@ -263,8 +272,18 @@ pub fn App.step_works(edit self, toward: Toward) {
     :later => years.first_where(year => year > chosen) else chosen
   }
 
-  if next != chosen { @twin = Box.of(Twin(@town.seed, @events, next)) }
+  @chosen = next
   if not @is_twin_shown { @notice = :chosen(next) }
+}
+
+pub fn App.is_twin_behind(self) -> Bool { @twin?.works_year != @chosen }
+
+// Grows the twin of the chosen works, unless it's there already. That takes seconds in an old town.
+pub fn App.grow_twin(edit self) {
+  claim @twin?.works_year == @chosen
+  claim identical(self, App { ..old self, twin: @twin })
+
+  if @is_twin_behind() and @chosen is some(year) { @twin = Box.of(Twin(@town.seed, @events, year)) }
 }
 
 pub fn App.switch_towns(edit self) {
@@ -289,7 +308,7 @@ pub fn App.toggle_running(edit self) {
 pub fn App.run_years(edit self, count: Size) {
   claim @town.land == (old @town).land
   claim @events == old @events + List.filled(count, Event.new_year)
-  claim @twin?.works_year == (old @twin)?.works_year
+  claim @twin?.works_year == (old @twin)?.works_year and @chosen == old @chosen
 
   @pen = none
   for done in 0..count {

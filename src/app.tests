@@ -3,7 +3,7 @@ import random
 import ./land { Ground }
 import ./model
 
-type Action = walk(Direction) | pen(Work) | enter | year | step(Toward) | switch | undo
+type Action = walk(Direction) | pen(Work) | enter | year | step(Toward) | pause | switch | undo
 
 // Games stay near the landing, so that one year's works often cross another's.
 fn App.act(edit self, action: Action) {
@@ -15,6 +15,7 @@ fn App.act(edit self, action: Action) {
     :enter => @clear_plot()
     :year => @run_years(1)
     :step(toward) => @step_works(toward)
+    :pause => @grow_twin()
     :switch => @switch_towns()
     :undo => @take_back()
   }
@@ -27,8 +28,8 @@ fn is_near(landing: Cell, cell: Cell?) -> Bool {
 }
 
 // Returns a dozen short runs of a pen, with up to two years between them. She often chooses other
-// works, even with the pen down. Sometimes she takes strokes back, or spends the years looking at
-// the twin.
+// works, even with the pen down, and doesn't always wait for their twin. Sometimes she takes
+// strokes back, or spends the years looking at the twin.
 fn drawn_game(seed: Int) -> List<Action> {
   var rng = random.new(seed), actions = List<Action>()
   pens = [Work.road, :road, :footpath, :bridge, :removal]
@@ -40,6 +41,7 @@ fn drawn_game(seed: Int) -> List<Action> {
       if rng.chance(0.5) { actions.push(:enter) }
       while rng.chance(0.4) {
         actions.push(:step(if rng.chance(0.7) { :earlier } else { :later }))
+        if rng.chance(0.6) { actions.push(:pause) }
       }
     }
 
@@ -119,8 +121,9 @@ test "whatever she does, her town has every stroke, and the twin all that she dr
   // Her town, the chosen works and the marks, before each stroke of this year.
   var past = List<(Town, Int?, List<Mark>)>()
   for action in drawn_game(seed) {
-    (before, was_at, was_chosen) = (copy state.town, state.cursor, chosen)
-    is_looking = action is :step(_) | :switch or (state.is_twin_shown and action is not :year)
+    (before, was_at, twin_was) = (copy state.town, state.cursor, state.twin?.works_year)
+    is_looking =
+      action is :step(_) | :pause | :switch or (state.is_twin_shown and action is not :year)
     undone = if action is :undo and not is_looking { past.pop() } else { none }
     state.act(action)
     if is_looking or (action is :undo and undone is none) { expect state.town == before }
@@ -140,8 +143,12 @@ test "whatever she does, her town has every stroke, and the twin all that she dr
     }
 
     if action is :year { past.clear() }
-    expect state.twin?.works_year == chosen
-    if chosen != was_chosen or action is :year or undone is not none {
+    expect state.chosen == chosen
+    if action is :pause or state.town.land != before.land {
+      expect state.twin?.works_year == chosen
+    }
+
+    if state.twin?.works_year != twin_was or action is :year or undone is not none {
       check_twin(state, strokes, marks)
     }
   }
@@ -171,6 +178,7 @@ test "the minutes saved are the model's, whichever works are chosen and town is 
   hers = model.walks(state.town.land, state.town.land.landing)
   for toward in [Toward.later, :earlier, :earlier, :earlier] {
     state.step_works(toward)
+    state.grow_twin()
     state.switch_towns()
     twin = state.twin else return
     without = model.walks(twin.town.land, twin.town.land.landing)

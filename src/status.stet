@@ -105,6 +105,11 @@ pub fn key_line(state: App) {
 // Answers the last key, or says what the pen is doing, what to try next or what the year has
 // brought.
 pub fn hint(state: App) -> Text {
+  is_twin_in_sight = state.is_twin_shown or state.lens?.compares == true
+  if is_twin_in_sight and state.is_twin_behind() and state.chosen is some(year) {
+    return "Growing the twin for {year}…"
+  }
+
   if state.notice is some(notice) {
     return match notice {
       :no_works => "No works to compare yet."

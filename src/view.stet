@@ -13,6 +13,9 @@ import ./status
 // How many cells a capital letter, or Shift and an arrow, moves the cursor.
 const stride = 5
 
+// A run of [ and ] is over after this long with no key. A held key repeats sooner.
+const end_of_run = 100ms
+
 table Move | direction: Direction | arrow: Key | letter: Char | capital: Char {
   up       | :north               | :up        | 'k'          | 'K'
   right    | :east                | :right     | 'l'          | 'L'
@@ -24,6 +27,7 @@ table Move | direction: Direction | arrow: Key | letter: Char | capital: Char {
 // `if ui.is_pressed(…)`.
 pub fn show(edit state: App) {
   clear_old_notice(edit state)
+  grow_twin_after_run(edit state)
   status.header(state)
   map_and_sidebar(state)
   status.legend(state)
@@ -51,8 +55,24 @@ fn clear_old_notice(edit state: App) {
     false
   })
 
-  if state.notice is not none and state.is_running and ui.after("notice {state.keys_pressed}", 3s) {
+  if state.notice is not none
+      and state.is_running
+      and not state.is_twin_behind()
+      and ui.after("notice {state.keys_pressed}", 3s) {
     state.notice = none
+  }
+}
+
+// She waits only for the works that she stops at. Another key ends the run too, and so acts on
+// their twin, but Ctrl-C doesn't wait for it.
+fn grow_twin_after_run(edit state: App) {
+  ui.intercept_keys(event => {
+    if event is not :key(:char('[' | ']'), :plain) | :key(_, :ctrl) { state.grow_twin() }
+    false
+  })
+
+  if state.is_twin_behind() and ui.after("twin {state.keys_pressed}", end_of_run) {
+    state.grow_twin()
   }
 }
 
