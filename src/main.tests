@@ -28,6 +28,15 @@ test "the valley is the one whose seed is given" {
   expect main() == 0 and Stdout.out.contains("4321")
 }
 
+test "after a doubled q the town is still there, and y ends the game with success" {
+  run_as_written()
+  Env.arguments = ["1"]
+  Stdin.after(1s, "rHHHddqq")
+  Stdin.after(2s, "nn")
+  Stdin.after(3s, "qy")
+  expect main() == 0 and Stdout.out.contains("1821")
+}
+
 test "Ctrl-C isn't a success" {
   run_as_written()
   Stdin.after(1s, "\x03")

@@ -446,6 +446,20 @@ test "q asks first, once there's a town to lose" {
   expect game.session.has_quit()
 }
 
+test "a doubled or held q leaves the game asking" {
+  var game = Game((80, 24))
+  screen = game.press(each("rHHHddqq", "rHHHdd?qqqq"))
+  expect not game.session.has_quit()
+  expect screen.contains("Quit?") and screen.contains("│ y quit  n or Esc stay")
+  if each(false, true) {
+    game.press("y")
+    expect game.session.has_quit()
+  } else {
+    town = game.press("n")
+    expect town.contains(" 1820 ") and not town.contains("Quit?") and not game.session.has_quit()
+  }
+}
+
 test "q asks first if a town is still standing after its ways were taken up" {
   var game = Game()
   game.press("rHdddxL")
