@@ -460,6 +460,23 @@ test "a doubled or held q leaves the game asking" {
   }
 }
 
+// The keys are all those that the screen listens for, so one that's added later is tried too.
+test "wherever a key is held, only y in answer to the question loses a town" {
+  opening = "rh{each("", "t")}{each("", "i", "w", "?", "q")}"
+  var first = Game((80, 24))
+  first.press(opening)
+  for event in first.session.active_events() {
+    var game = Game((80, 24))
+    is_asking = game.press(opening).contains("Quit?")
+    for _ in 0..3 {
+      game.session.send_event(event)
+      _ = game.frame()
+    }
+
+    expect game.session.has_quit() == (is_asking and event == :key(:char('y'), :plain))
+  }
+}
+
 test "q asks first if a town is still standing after its ways were taken up" {
   var game = Game()
   game.press("rHdddxL")
