@@ -1,9 +1,7 @@
 # Notes
 
 ## Open questions
-- Should `u` bring back a tenant whom the stroke turned out? The ticket speaks only of the ground. For
-  now it does (rule 11). Otherwise a stroke that's in no year's works would still have changed the
-  town, and rule 8 would fail.
+None.
 
 ## Rules that must always hold
 1. A vacant plot goes to its highest bidder, of those who haven't already won another.
@@ -74,7 +72,8 @@
 - The pen clears an empty building without asking.
 - At the end of a bridge, the pen goes on as a road or a footpath, whichever was last chosen.
 - Putting a pen down pauses the years, and they wait while a dialog is open.
-- `q` asks first, if a way that she laid is still there or a year has run. Ctrl-C doesn't ask.
+- `q` asks first, if a way that she laid is still there or a year has run. Only `y` answers yes, and
+  `q` does nothing there. Ctrl-C doesn't ask.
 
 ### The twin
 - A stroke is a use of the pen that changed a cell's ground in the player's town. A year's works are

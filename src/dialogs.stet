@@ -96,8 +96,8 @@ fn help(edit state: App) {
 fn confirm_quit(edit state: App) {
   ui.dialog("quit", "Quit?", width: :fixed(40), () => {
     ui.label("The town isn't saved.")
-    ui.label("y or q quit  n or Esc stay", style: muted)
-    if ui.is_pressed(:char('y')) or ui.is_pressed(:char('q')) { ui.quit() }
+    ui.label("y quit  n or Esc stay", style: muted)
+    if ui.is_pressed(:char('y')) { ui.quit() }
     if ui.is_pressed(:char('n')) or ui.is_pressed(:escape) { state.dialog = none }
   })
 }
