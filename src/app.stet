@@ -178,16 +178,18 @@ fn App.lay_here(edit self) {
   @town.lay(@cursor, work) catch refusal {
     if refusal is not :no_change { panic("any other refusal is an obstacle") }
     @events.push(:pass(year, @cursor, work))
+    proof history.keeps_past(@town.seed, @events, @chosen else year)
     if not is_first and edit @twin is some(twin) { twin.lay(year, @cursor, work) }
     return
   }
 
   @events.push(:stroke(year, @cursor, work))
+  proof history.keeps_past(@town.seed, @events, year)
   @undos.push(before.prepare_undo(@cursor))
   @chosen = year
   if is_first {
     // Until a year's first stroke her town is its own twin, so there's no need to grow one.
-    proof history.without_no_works(@town.seed, old @events, year)
+    proof history.without_no_works(@town.seed, old @events, old @events, year)
     @earlier_twin = @twin.take()
     @twin = Box.of(Twin { works_year: year, town: before })
   } else if @twin?.works_year != year {
@@ -237,8 +239,10 @@ pub fn App.take_back(edit self) {
     return
   }
 
+  stroke_at = history.latest_stroke(@events) else panic("each undo has its stroke")
+  proof history.back_to_stroke(@town.seed, @events, @town.year, old @undos, stroke_at)
   @town.take_back(undo)
-  @events.truncate(history.latest_stroke(@events) else panic("each undo has its stroke"))
+  @events.truncate(stroke_at)
   @pen = none
   @cursor = undo.cell
   @notice = :taken_back(undo.cell)
@@ -319,6 +323,7 @@ pub fn App.run_years(edit self, count: Size) {
     @town.run_year()
     if edit @twin is some(twin) { twin.town.run_year() }
     @events.push(:new_year)
+    proof history.keeps_past(@town.seed, @events, @twin?.works_year else @town.year)
     @undos.clear()
     @earlier_twin = none
   }

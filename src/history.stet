@@ -100,6 +100,10 @@ spec fn replayed(seed: Int, events: [Event], record: [Event], without: Int) -> T
 // The events end with all of the strokes of `year`, and the passes among and after them. Each
 // stroke has an undo that leads back to the town of the events before it.
 pub spec fn are_undoable(seed: Int, events: [Event], year: Int, undos: [Undo]) -> Bool {
+  claim if result {
+    (any event in events { event is :stroke(made, _, _) and made == year }) == not undos.is_empty()
+  }
+
   undo = undos.last() else return are_before(events, year)
   last = events.last() else return false
   earlier = events[..events.size - 1]
@@ -117,6 +121,8 @@ pub spec fn are_undoable(seed: Int, events: [Event], year: Int, undos: [Undo]) -
 
 // The events as they were just before the last `count` strokes.
 pub spec fn before_strokes(events: [Event], count: Int) -> [Event] {
+  claim result.size <= events.size
+
   if count <= 0 { return events }
   last = events.last() else return events
   before_strokes(
@@ -131,13 +137,56 @@ pub spec fn are_before(events: [Event], year: Int) -> Bool {
   }
 }
 
-// Leaving out a year that has no works changes nothing.
-pub proof fn without_no_works(seed: Int, events: [Event], year: Int) {
+// Leaving out a year that has no works changes nothing, since no pass would have changed her town.
+pub proof fn without_no_works(seed: Int, events: [Event], record: [Event], year: Int) {
   require not has_works(events, year) and grown(seed, events) is not none
 
-  claim identical(grown_twin(seed, events, year), grown(seed, events))
+  claim identical(replayed(seed, events, record, year), grown(seed, events))
 
-  if not events.is_empty() { without_no_works(seed, events[..events.size - 1], year) }
+  if not events.is_empty() {
+    without_no_works(seed, events[..events.size - 1], record, year)
+  }
+}
+
+// All that a twin takes from the record is which of the other years have works.
+proof fn with_same_works(seed: Int, events: [Event], a: [Event], b: [Event], without: Int) {
+  require every year: Int { year == without or has_works(a, year) == has_works(b, year) }
+
+  claim identical(replayed(seed, events, a, without), replayed(seed, events, b, without))
+
+  if not events.is_empty() {
+    with_same_works(seed, events[..events.size - 1], a, b, without)
+  }
+}
+
+// The last event leaves the twin's past as it was, unless it's a stroke of other works.
+pub proof fn keeps_past(seed: Int, events: [Event], without: Int) {
+  require events.last() is some(last) and if last is :stroke(year, _, _) { year == without }
+
+  spec earlier = events[..events.size - 1]
+  claim identical(replayed(seed, earlier, events, without), grown_twin(seed, earlier, without))
+
+  with_same_works(seed, earlier, events, earlier, without)
+}
+
+// Only passes of its own year follow the latest stroke, and they change neither her town nor the
+// twin without that year.
+pub proof fn back_to_stroke(seed: Int, events: [Event], year: Int, undos: [Undo], at: Size) {
+  require are_undoable(seed, events, year, undos) and not undos.is_empty()
+  require grown(seed, events) is not none
+  require at < events.size and events[at] is :stroke(_, _, _)
+  require every i in at + 1..events.size { events[i] is not :stroke(_, _, _) }
+
+  claim are_undoable(seed, events[..at + 1], year, undos)
+  claim every i in at + 1..events.size { events[i] is :pass(made, _, _) and made == year }
+  claim identical(grown(seed, events), grown(seed, events[..at + 1]))
+  claim identical(grown_twin(seed, events, year), grown_twin(seed, events[..at], year))
+  claim before_strokes(events, undos.size) == before_strokes(events[..at], undos.size - 1)
+
+  keeps_past(seed, events, year)
+  if at < events.size - 1 {
+    back_to_stroke(seed, events[..events.size - 1], year, undos, at)
+  }
 }
 
 // Only the specs use these three. Their results are optional, so that a proof reads a panic as
