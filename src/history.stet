@@ -148,25 +148,12 @@ pub proof fn without_no_works(seed: Int, events: [Event], record: [Event], year:
   }
 }
 
-// All that a twin takes from the record is which of the other years have works.
-proof fn with_same_works(seed: Int, events: [Event], a: [Event], b: [Event], without: Int) {
-  require every year: Int { year == without or has_works(a, year) == has_works(b, year) }
-
-  claim identical(replayed(seed, events, a, without), replayed(seed, events, b, without))
-
-  if not events.is_empty() {
-    with_same_works(seed, events[..events.size - 1], a, b, without)
-  }
-}
-
 // The last event leaves the twin's past as it was, unless it's a stroke of other works.
 pub proof fn keeps_past(seed: Int, events: [Event], without: Int) {
   require events.last() is some(last) and if last is :stroke(year, _, _) { year == without }
 
   spec earlier = events[..events.size - 1]
   claim identical(replayed(seed, earlier, events, without), grown_twin(seed, earlier, without))
-
-  with_same_works(seed, earlier, events, earlier, without)
 }
 
 // Only passes of its own year follow the latest stroke, and they change neither her town nor the
