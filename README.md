@@ -104,19 +104,23 @@ the charges for travel below. It isn't proved that the program never panics.
 - **Only you change the ways.** A year leaves the land as it was. A stroke of the pen changes just one
   cell's ground, to what that pen lays. Moving the pen or putting it down turns nobody out. Tenants
   and buildings are only ever on fields.
-- **The twin is exactly the town that your other works would have grown,** whenever you chose the
-  works to leave out, and whatever you looked at before. It gets every stroke of the other years,
-  with the same pen, cell and year. A stroke has to change the ground in your town, so a footpath that
-  you drew across a chosen road has a gap there in the twin. Any stroke chooses this year's works.
-  Which year `[` and `]` choose, and the figures that compare the towns, are only tested.
+- **The twin is exactly the town that your other works would have grown,** whenever and however
+  quickly you chose the works to leave out, and whatever you looked at before. It gets every stroke
+  and pass of the other years that have strokes, with the same pen, cell, year and order. Any stroke
+  chooses this year's works, and a pass leaves the choice alone. Which moves of the pen are passes,
+  which year `[` and `]` choose, and the figures that compare the towns, are only tested.
+- **Choosing works runs no years.** The twin is grown afterwards, for the works that are then chosen.
+  That this happens when your keys pause or before any other key, and that the screen gives each twin
+  its own name, are only tested.
 - **Taking a stroke back leaves your town exactly as it was before it,** with its tenants and
-  buildings. It takes back just this year's latest stroke, and never an earlier year's. The cursor
-  goes to that cell, and the pen lifts. This year's works are chosen if any are left, and otherwise
-  those that were chosen before its first stroke. No years are run again unless the choice changes.
-  With no stroke this year, or while the twin is shown, only the message changes.
-- **Looking and comparing never change your town.** Switching towns, choosing works, opening the
-  comparison, coloring and moving with the pen lifted all leave it exactly as it was. While the twin
-  is shown, only the years change it.
+  buildings. It takes back just this year's latest stroke and the passes since, and never an earlier
+  year's. The cursor goes to that cell, and the pen lifts. This year's works are chosen if any are
+  left, and otherwise those that were chosen before its first stroke. No years are run again unless
+  that calls for another year's twin. With no stroke this year, or while the twin is shown, only the
+  message changes.
+- **Passes, looking and comparing never change your town.** Passing over a cell, switching towns,
+  choosing works, opening the comparison, coloring and moving with the pen lifted all leave it exactly
+  as it was. While the twin is shown, only the years change it.
 
 ## What's only tested
 - Against a slow, plain model, on jumbled towns in each corner of the map: who gets which job, the
@@ -127,9 +131,12 @@ the charges for travel below. It isn't proved that the program never panics.
   open jobs.
 - Against a plain model of the bidding, through years and strokes of the pen: each line of every
   tenant's auction.
-- Against towns that are grown afresh, on drawn games in which some strokes are taken back: which
-  works are chosen, and the whole of both towns. The minutes saved in those games are checked against
-  the model's times.
+- Against towns that are grown afresh, on drawn games in which lines cross and some strokes are taken
+  back: which moves are passes, which works are chosen, and the whole of both towns. The minutes saved
+  in those games are checked against the model's times.
+- Against a second game that waits after each key: the screen during and after runs of `[` and `]`.
+- With each key held, in both towns and in each dialog: that only `y` at "Quit?" ends a game that has
+  a town to lose. Ctrl-C ends it without asking.
 - Against a second game that never had the works: the twin's screens, and coloring 6.
 - Over decades of a large town: which newcomers come, that residents bid first, the length of
   leases, and how many tenants retire. A tenant who doesn't retire bids again.
@@ -142,6 +149,8 @@ the charges for travel below. It isn't proved that the program never panics.
   forty bids.
 - The built program, on a valley that's covered in streets, for three centuries, with a twin as large.
   A dozen strokes are then taken back, one of which turned a tenant out.
+- The time that the built program takes over runs of `[` and `]`, typed together or held, in that
+  valley after one century. slow/held_keys.stet does the same after three, and is run by hand.
 
 That no plot is put up for auction twice at once, that each winner is still looking for a plot, and
 that the plot is still vacant, are checked at run time.
