@@ -149,8 +149,8 @@ the charges for travel below. It isn't proved that the program never panics.
   forty bids.
 - The built program, on a valley that's covered in streets, for three centuries, with a twin as large.
   A dozen strokes are then taken back, one of which turned a tenant out.
-- The time that the built program takes over runs of `[` and `]`, typed together or held, in that
-  valley after one century. slow/held_keys.stet does the same after three, and is run by hand.
+- The time that the built program takes over runs of `[` and `]`, typed together or held, in such a
+  valley with works in 60 years.
 
 That no plot is put up for auction twice at once, that each winner is still looking for a plot, and
 that the plot is still vacant, are checked at run time.

@@ -1,13 +1,13 @@
-// Goes through the years of works with [ and ], in a valley of streets that's a century old. Each
-// run of presses has to take about as long as a few single ones.
+// Goes through sixty years of works with [ and ], in a valley of streets that's three centuries
+// old. Each run of presses has to take about as long as a few single ones.
 import ./player { Game }
 
-// Every fifth year has works.
-fn grow_town(edit game: Game, decades: Int) {
+// It's then 2100, with works in every fifth year.
+fn grow_town(edit game: Game) {
   street = "r{"l".repeat(39)}b{"h".repeat(39)}rjjj"
   game.press("HHHHKKK{street.repeat(8)}LLrKKKKKrLLLLrJJJJJrLLJJ?", "You lay the ways")
   game.type_keys("?")
-  for decade in 1..=decades {
+  for decade in 1..=30 {
     game.press("rrnnnnnxxnnnnn", " {1800 + 10 * decade}  paused")
   }
 }
@@ -24,32 +24,31 @@ fn expect_within<E>(limit: Duration, what: Str, action: fn() fails E) {
   if taken > limit { panic("that's more than {limit}") }
 }
 
-pub fn play(decades: Int) {
+fn main() {
   var game = Game()
-  grow_town(edit game, decades)
-  (latest, steps) = (1795 + 10 * decades, 2 * decades - 1)
+  grow_town(edit game)
 
   // A slow machine or build is allowed the time of three single presses.
-  one_press = time(() => game.press("[w", "What the works of {latest - 5} did"))
+  one_press = time(() => game.press("[w", "What the works of 2090 did"))
   limit = max(10s, one_press * 3)
   Console.print("one press took {one_press}")
 
-  (back, forward) = ("[".repeat(steps), "]".repeat(steps))
+  (back, forward) = ("[".repeat(59), "]".repeat(59))
   expect_within(limit, "going back", () => game.press("w{back}w", "What the works of 1800 did"))
   expect_within(limit, "going forward in the twin", () => {
-    game.press("wt6{forward}", "Rent added by works of {latest}")
+    game.press("wt6{forward}", "Rent added by works of 2095")
   })
 
   expect_within(limit, "holding the key", () => {
-    game.hold("[", steps - 1)
+    game.hold("[", 58)
     game.wait_for("Without the works of 1805")
   })
 
   // The years at their fastest leave little time between keys.
   game.press("+ ", "▶ fast")
   expect_within(limit, "holding it while the years run", () => {
-    game.hold("]", steps - 2)
-    game.wait_for("Without the works of {latest - 5}")
+    game.hold("]", 57)
+    game.wait_for("Without the works of 2090")
   })
 
   expect_within(limit, "Ctrl-C", () => {
@@ -57,5 +56,3 @@ pub fn play(decades: Int) {
     game.expect_exit(130)
   })
 }
-
-fn main() { play(10) }
