@@ -1,29 +1,12 @@
 // A Session runs the view with no terminal.
-import extra/tui { Frame }
-import ./grid { Cell }
 import ./land { Ground }
 import ./lenses { Reading }
 import ./model
 import ./report
 import ./tenants { Use }
-import ./tiles { tile_width }
-
-const left = "\x1b[D"
-
-type Game { state: App, session: ui.Session }
-
-fn Game.new(size: (Int, Int) = (120, 30)) -> Game {
-  Game { state: App.new(1), session: ui.Session.new(size) }
-}
-
-fn Game.frame(edit self) -> Frame {
-  @session.render((edit provider) => with ui.View = edit provider { show(edit @state) })
-}
-
-// Returns the text on the screen after these keys are typed.
-fn Game.press(edit self, keys: Str) -> ignorable Text {
-  @session.send_keys(keys, uses_alt: false)
-  @frame().text()
+import ./view_tests/game {
+  Game, arrows_shown, auction_shown, column_shown, escape, position, short_cut, table_shown,
+  two_works, useless_road, without_hint,
 }
 
 test "the game opens on the river, with the cursor at the landing" {
@@ -35,7 +18,7 @@ test "the game opens on the river, with the cursor at the landing" {
 test "arrows and letters move the cursor, as far as the edge" {
   var game = Game()
   landing = game.state.cursor
-  game.press("{left}hjK")
+  game.press("\x1b[DhjK")
   expect game.state.cursor == landing - 2 - 4 * grid.columns
   game.press("HHHHHHKKK")
   expect game.state.cursor == 0
@@ -47,38 +30,32 @@ test "a small screen scrolls to keep the cursor in sight" {
   expect not game.press("JJJ").contains("◆◆")
 }
 
-const escape = "\x1b"
-
-// Returns the ground that's so many columns east and rows south of the landing.
-fn Game.ground(self, east: Int, south: Int = 0) -> Ground {
-  @state.town.land.grounds[@state.town.land.landing + east + south * grid.columns]
-}
-
 test "a pen lays a way wherever the cursor goes, until it's lifted" {
   var game = Game()
   expect game.press("").contains("Press r")
   expect game.press("rhhh").contains("╺━━━━━◆◆")
   game.press("fjj{escape}j")
-  expect [game.ground(-3), game.ground(-3, 2), game.ground(-3, 3)] == [:road, :footpath, :field]
+  expect [game.ground_at(17, 13), game.ground_at(17, 15), game.ground_at(17, 16)]
+    == [:road, :footpath, :field]
 }
 
 test "a road stops at the river, and goes on from the end of a bridge" {
   var game = Game()
-  expect game.press("rL").contains("Press b to bridge the river.") and game.ground(1) == :river
+  expect game.press("rL").contains("Press b to bridge the river.")
+    and game.ground_at(21, 13) == :river
   game.press("bL")
-  expect [game.ground(1), game.ground(3), game.ground(4), game.ground(6)]
-    == [:bridge, :bridge, :road, :road]
+  expect [
+    game.ground_at(21, 13),
+    game.ground_at(23, 13),
+    game.ground_at(24, 13),
+    game.ground_at(26, 13),
+  ] == [:bridge, :bridge, :road, :road]
 }
 
 test "x takes up ways, and leaves the landing" {
   var game = Game()
   game.press("rhhblllxhhh")
-  expect game.state.town.land == App.new(1).town.land
-}
-
-fn Game.wait(edit self, time: Duration) -> ignorable Text {
-  @session.advance(time)
-  @frame().text()
+  expect game.town().land == Game().town().land
 }
 
 test "Space runs the years and pauses them, and + makes them shorter" {
@@ -101,7 +78,7 @@ test "putting a pen down stops the clock" {
 test "a decade fills a street, and the header adds up" {
   var game = Game()
   screen = game.press("rHHHdd")
-  book = game.state.town.register
+  book = game.town().register
   for mark in ["⌂", "£", "¤"] {
     expect screen.lines()[1..=grid.rows]
       .any(line => line.contains("{mark}▄") or line.contains("{mark}▆"))
@@ -122,8 +99,8 @@ test "a town that's cut in two keeps only as many households as have a job to bi
 test "the pen stops at a home, and clears it only after Enter" {
   var game = Game()
   game.press("rHHdl")
-  expect game.press("rJ").contains("is in the way") and game.ground(-9, 1) == :field
-  expect not game.press("\r").contains("is in the way") and game.ground(-9, 1) == :road
+  expect game.press("rJ").contains("is in the way") and game.ground_at(11, 14) == :field
+  expect not game.press("\r").contains("is in the way") and game.ground_at(11, 14) == :road
 }
 
 test "the sidebar gives the walk from the landing, if there's a route" {
@@ -147,7 +124,7 @@ test "a household that's cut off from every workplace has no job within reach" {
 test "the sidebar shows who won a plot, and who lost it" {
   var game = Game()
   screen = game.press("rHHnlllllllllj")
-  held = game.state.town.register.tenancies[game.state.cursor] else panic("it's vacant")
+  held = game.town().register.tenancies[game.state.cursor] else panic("it's vacant")
   expect screen.contains("Auction of 1801") and screen.contains("Rent £{held.rent}")
   expect screen.contains("won   £{held.rent}  {held.tenant().name()}")
   expect held.sale.losers.size > 2
@@ -159,64 +136,39 @@ test "the sidebar shows who won a plot, and who lost it" {
 test "every losing bid can be reached by scrolling, however small the screen" {
   var game = Game((80, 12))
   expect game.press("rHHnlllllllllj").contains("more: press i")
-  held = game.state.town.register.tenancies[game.state.cursor] else panic("it's vacant")
+  held = game.town().register.tenancies[game.state.cursor] else panic("it's vacant")
   var seen = game.press("i")
   expect seen.contains("Worth £")
-  for _ in report.summary(game.state.town, game.state.cursor) { seen += game.press("\x1b[B") }
+  for _ in report.summary(game.town(), game.state.cursor) { seen += game.press("\x1b[B") }
   for bid in held.sale.losers {
     expect seen.contains("lost  £{bid.amount}  {bid.bidder.name()}")
   }
 }
 
-// Lifts the pen, and moves the cursor there with the keys.
-fn Game.go_to(edit self, cell: Cell) -> ignorable Text {
-  east = grid.column_of(cell) - grid.column_of(@state.cursor)
-  south = grid.row_of(cell) - grid.row_of(@state.cursor)
-  @press(escape)
-  @press((if east > 0 { "l" } else { "h" }).repeat(east.abs()))
-  @press((if south > 0 { "j" } else { "k" }).repeat(south.abs()))
-}
-
-// Returns each losing bid that's on the screen, without the padding or what's drawn beside it.
-fn losing_bids(screen: Str) -> List<Text> {
-  screen.lines().filter_map(line => {
-    (amount, name) = (try line.cut_text("lost ").1).trim().cut_text("  ")
-    "{amount} {(try name).cut_text("  ").0}"
-  })
-}
+fn is_loser(line: Text) -> Bool { line.starts_with("lost ") }
 
 test "an auction of over forty bids shows each loser once, from the highest to the lowest" {
   var game = Game((80, 24))
   game.press("rHHHrLLLbLLLLrddd")
-  tenancies = copy game.state.town.register.tenancies
+  tenancies = copy game.town().register.tenancies
   plot = tenancies.find_max_by(held => held?.sale.losers.size else 0) else panic("no plots")
   held = tenancies[plot] else panic("it's vacant")
-  losers = held.sale.losers.map(bid => "£{bid.amount} {bid.bidder.name()}")
+  losers = held.sale.losers.map(bid => "lost {"£{bid.amount}".pad_start(4)}  {bid.bidder.name()}")
   expect losers.size > 40 and held.sale.losers.map(bid => -bid.amount).is_sorted()
 
-  beside_map = losing_bids(game.go_to(plot))
+  beside_map = auction_shown(game.go_to(plot)).filter(is_loser)
   expect beside_map == losers[..beside_map.size]
   expect game.press("").contains("and {losers.size - beside_map.size} more: press i")
 
   // Each press of the arrow brings in one more line.
-  var seen = losing_bids(game.press("i"))
+  var seen = auction_shown(game.press("i")).filter(is_loser)
   for _ in seen.size..losers.size {
-    seen.push(losing_bids(game.press("\x1b[B")).last() else panic("no bid is shown"))
+    seen.push(
+      auction_shown(game.press("\x1b[B")).last_where(is_loser) else panic("no bid is shown")
+    )
   }
 
   expect seen == losers
-}
-
-// Returns the sidebar's lines, from the auction's heading down.
-fn auction_shown(screen: Str) -> List<Text> {
-  map_width = grid.columns * tile_width
-  lines = screen.lines()[1..=grid.rows].map(line => {
-    beside_map = line.pad_end(map_width).char_list()[map_width..].map(mark => "{mark}").join("")
-    copy beside_map.trim()
-  })
-
-  start = lines.find_where(line => line.starts_with("Auction of")) else panic("no auction is shown")
-  lines[start..].filter(line => not line.is_empty())
 }
 
 const gale_auction: List<Text> = [
@@ -244,7 +196,7 @@ test "withdrawn bids come after those that lost" {
   var game = Game()
   lines = auction_shown(game.press("rHHnLLhk"))
   expect lines[..2] == ["Auction of 1801, 9 bids", "won   £50  Evans household"]
-  expect lines[2..9].all(line => line.starts_with("lost "))
+  expect lines[2..9].all(is_loser)
   expect lines[9..] == ["Withdrawn, having won elsewhere", "£51  Sato household, paid £53"]
 }
 
@@ -253,7 +205,7 @@ test "a bid that lost stays lost when its bidder goes on to win another plot" {
   lines = auction_shown(game.press("rHHnLLj"))
   expect lines[..3]
     == ["Auction of 1801, 9 bids", "won   £53  Sato household", "lost  £52  Evans household"]
-  expect lines.size == 10 and lines[2..].all(line => line.starts_with("lost "))
+  expect lines.size == 10 and lines[2..].all(is_loser)
 }
 
 test "a plot that nobody else bid for is unopposed" {
@@ -290,7 +242,7 @@ test "the inspector scrolls to the withdrawn bids that a small screen hides" {
   var game = Game((80, 12))
   var seen = game.press("rHHnLlji")
   expect not seen.contains(", paid")
-  for _ in report.summary(game.state.town, game.state.cursor) { seen += game.press("\x1b[B") }
+  for _ in report.summary(game.town(), game.state.cursor) { seen += game.press("\x1b[B") }
   for line in gale_auction { expect seen.contains(line) }
 }
 
@@ -303,9 +255,9 @@ test "Enter inspects a plot too, while the pen is lifted" {
 test "the years wait while a dialog is open, and its keys don't reach the town" {
   var game = Game()
   game.press("rh {each("i", "?", "q", "w")}")
-  land = copy game.state.town.land
+  land = copy game.town().land
   expect game.wait(5s).contains(" 1800 ")
-  expect game.press("drh").contains(" 1800 ") and game.state.town.land == land
+  expect game.press("drh").contains(" 1800 ") and game.town().land == land
   game.press(escape)
   expect game.wait(600ms).contains(" 1801 ")
 }
@@ -313,7 +265,7 @@ test "the years wait while a dialog is open, and its keys don't reach the town" 
 test "the map can be colored by rent, commute, age and traffic" {
   var game = Game()
   game.press("rHHnnnllllllj")
-  (place, home) = (copy game.state.town, game.state.cursor)
+  (place, home) = (copy game.town(), game.state.cursor)
   rent = place.register.tenancies[home]?.rent else panic("it's vacant")
   minutes = place.survey.commutes[home]?.minutes else panic("it has no commute")
   built = place.buildings[home]?.built else panic("it has no building")
@@ -339,8 +291,8 @@ test "coloring 6 compares rents with those of a game that never had the latest w
   expect game.press("rlr").contains("works of 1800")
   expect game.press("rHnnn").contains("works of 1802")
   other.press("rHHnnnnn")
-  for plot, now in game.state.town.register.tenancies {
-    expected = match (other.state.town.register.tenancies[plot]?.rent, now?.rent) {
+  for plot, now in game.town().register.tenancies {
+    expected = match (other.town().register.tenancies[plot]?.rent, now?.rent) {
       (some(without), some(rent)) => some(rent - without)
       (none, some(rent)) => some(rent - 8)
       (some(without), none) => some(8 - without)
@@ -354,10 +306,10 @@ test "coloring 6 compares rents with those of a game that never had the latest w
 test "the latest works are all that was laid in one year, even if it turned someone out" {
   var game = Game()
   game.press("rHHnnlllll")
-  (home, before) = (game.state.cursor + grid.columns, copy game.state.town.register.tenancies)
+  (home, before) = (game.state.cursor + grid.columns, copy game.town().register.tenancies)
   rent = before[home]?.rent else panic("it's vacant")
   game.press("rj\rj6")
-  expect game.ground(-5, 2) == :road and game.state.measure(home) == :number(8 - rent)
+  expect game.ground_at(15, 15) == :road and game.state.measure(home) == :number(8 - rent)
 }
 
 test "the legend and the news count what the town has, and what this year changed" {
@@ -365,9 +317,9 @@ test "the legend and the news count what the town has, and what this year change
   expect game.press("rHHddd").contains(" 1830 ")
   game.press("llx")
   for _ in 0..20 {
-    before = copy game.state.town.buildings
+    before = copy game.town().buildings
     screen = game.press("n")
-    (book, after) = (game.state.town.register, game.state.town.buildings)
+    (book, after) = (game.town().register, game.town().buildings)
     plots = List.filled_by(grid.cell_count, plot => plot)
     for use in Use.all {
       expect screen.contains(" {plots.count(plot => book.has(plot, use))} {use.name}")
@@ -377,7 +329,7 @@ test "the legend and the news count what the town has, and what this year change
     changed = plots.count(
       plot => before[plot] is some(was) and after[plot] is some(now) and was.use != now.use
     )
-    expect screen.contains(" {empty} empty  {game.state.town.survey.open_jobs()} job")
+    expect screen.contains(" {empty} empty  {game.town().survey.open_jobs()} job")
     expect screen.contains(" {changed} changed use")
     changes += changed
   }
@@ -398,9 +350,9 @@ test "wherever a street is cut or narrowed, the legend counts the jobs that a ne
   var game = Game()
   game.press("rHHH{"n".repeat(10 + years % 30)}")
   for (west, is_mended) in strokes {
-    game.go_to(game.state.town.land.landing - 1 - west % 12)
+    game.go_to(game.town().land.landing - 1 - west % 12)
     screen = game.press(if is_mended { "xf" } else { "x" })
-    place = game.state.town
+    place = game.town()
     var open = 0
     for cell, _ in model.walks(place.land, place.land.landing) {
       jobs = if cell == place.land.landing {
@@ -480,7 +432,7 @@ test "wherever a key is held, only y in answer to the question loses a town" {
 test "q asks first if a town is still standing after its ways were taken up" {
   var game = Game()
   game.press("rHdddxL")
-  expect game.state.town.population() > 0
+  expect game.town().population() > 0
   expect game.press("q").contains("Quit?") and not game.session.has_quit()
 }
 
@@ -488,7 +440,7 @@ test "q quits at once only if the same seed would give the game back" (choices: 
   keys = "hlrbfxnu".char_list()
   var game = Game()
   for choice in choices { game.press("{keys[choice % keys.size]}") }
-  (now, start) = (copy game.state.town, App.new(1).town)
+  (now, start) = (copy game.town(), Game().town())
   is_new = now.land == start.land and now.year == start.year and now.buildings == start.buildings
   game.press("q")
   expect game.session.has_quit() == is_new
@@ -500,23 +452,15 @@ test "any keys can be pressed on a screen of any size" (choices: [u8; 30], colum
   game.press("rHn")
   for choice in choices {
     game.press("{keys[choice % keys.size]}")
-    book = game.state.town.register
-    expect game.state.town.population() == book.arrivals - book.departures
+    book = game.town().register
+    expect game.town().population() == book.arrivals - book.departures
   }
-}
-
-// A road west in 1800, and a bridge and a road east in 1820. It's then 1830.
-const two_works = "rHHHLLLddbLLLd"
-
-// Counts from 1 at the top left, as the player does.
-fn at(column: Int, row: Int) -> Cell {
-  grid.cell_at(column - 1, row - 1) else panic("it's off the map")
 }
 
 test "t switches to the town without the latest works, and leaves the cursor where it was" {
   var game = Game()
   game.press(two_works)
-  hers = game.go_to(at(20, 14))
+  hers = game.go_to(position(20, 14))
   expect hers.contains("Tate's pharmacy") and hers.contains("Rent £170,") and hers.contains("═")
   expect not hers.contains("Without the works")
 
@@ -540,7 +484,13 @@ test "but for its banner, the twin looks just like a game that never had those w
   var game = Game(), other = Game()
   game.press("{two_works}t")
   other.press("rHHHLLLddd")
-  for cell in [at(20, 14), at(15, 12), at(10, 13), at(22, 13), at(25, 12)] {
+  for cell in [
+    position(20, 14),
+    position(15, 12),
+    position(10, 13),
+    position(22, 13),
+    position(25, 12),
+  ] {
     game.go_to(cell)
     other.go_to(cell)
     for key in "23451iin".chars {
@@ -557,14 +507,15 @@ test "in the twin, a pen key only says how to return, and doesn't stop the clock
   before = copy game.state
   expect game.press(each("r", "b", "f", "x")).contains("Press t to return to your town.")
   expect not game.press("hjj").contains("Press t")
-  expect game.state.town == before.town and game.state.twin == before.twin
+  expect game.town() == before.town and game.state.twin == before.twin
   expect game.state.is_running
 }
 
 test "t lifts the pen" {
   var game = Game()
   game.press("rhthth")
-  expect [game.ground(-1), game.ground(-2), game.ground(-3)] == [:road, :field, :field]
+  expect [game.ground_at(19, 13), game.ground_at(18, 13), game.ground_at(17, 13)]
+    == [:road, :field, :field]
 }
 
 test "the twin has its own news, even if she has taken up every way" {
@@ -637,7 +588,7 @@ test "the twin without the first works is the town of the later ones alone" {
   game.press("{two_works}[")
   game.wait(end_of_run)
   other.press("ddbLLLd")
-  expect game.state.twin?.town == some(other.state.town)
+  expect game.twin_town() == other.town()
 }
 
 test "in the twin, a later stroke follows the rules for the twin's ground and turns its tenant out" {
@@ -647,20 +598,8 @@ test "in the twin, a later stroke follows the rules for the twin's ground and tu
   twin = game.press("t")
   expect twin.contains(" 1831 ") and twin.contains("Without the works of 1810")
   expect twin.contains("Population 89 = 183 arrived - 94 left")
-  expect game.go_to(at(15, 13)).contains(" Road") and game.press("t").contains(" Footpath")
+  expect game.go_to(position(15, 13)).contains(" Road") and game.press("t").contains(" Footpath")
   expect game.press("tk").contains(" Footpath")
-}
-
-// Returns the heading and the eight rows of the comparison, without their padding.
-fn table_shown(screen: Str) -> List<Text> {
-  lines =
-    screen.lines().filter_map(line => (try line.split_text("│").get(1)).words().list().join(" "))
-  copy lines[..9]
-}
-
-// Returns one of the comparison's three columns of figures.
-fn column_shown(screen: Str, column: Int) -> Text {
-  table_shown(screen)[1..].map(line => copy line.words().list().last_items(3)[column]).join(" ")
 }
 
 test "w sets the two towns' figures side by side, whichever is shown" {
@@ -688,12 +627,6 @@ test "w compares with the works that are chosen" {
   expect column_shown(screen, 1) == "99 26 0 2 0 6.3 34.5 965"
 }
 
-// One cell of road in 1820, which is cut off from the rest.
-const useless_road = "rHHHddKKrd"
-
-// A short cut by footpath in 1801.
-const short_cut = "rHHKLnfjjjj"
-
 test "a useless road makes no difference to any figure" {
   var game = Game((80, 24))
   expect column_shown(game.press("{useless_road}w"), 2) == "0 0 0 0 0 0.0 0.0 0"
@@ -713,22 +646,12 @@ test "before anyone has come, the means are none and the rest is 0" {
   }
 }
 
-// Moves to a cell, and returns what the legend gives for it.
-fn Game.reading_at(edit self, column: Int, row: Int) -> Text? {
-  screen = @go_to(at(column, row))
-  (try screen.cut_text("here: ").1).lines()[0].trim()
-}
-
 test "coloring 6 is her rent minus the twin's, whichever town is shown" {
   var game = Game((80, 24))
   expect game.press("{two_works}6{each("", "t")}").contains("Rent added by works of 1820")
   expect game.reading_at(20, 14) == "138" and game.reading_at(17, 12) == "-42"
   expect game.reading_at(23, 12) == "46" and game.reading_at(9, 14) == "0"
   expect game.reading_at(10, 13) is none
-}
-
-fn Game.readings(self) -> List<Reading> {
-  List.filled_by(grid.cell_count, cell => cell).filter_map(cell => @state.measure(cell))
 }
 
 test "a useless road adds nothing to any rent" {
@@ -740,7 +663,7 @@ test "a useless road adds nothing to any rent" {
 test "with no works yet, a coloring that compares measures nothing" {
   var game = Game()
   expect not game.press(each("d6", "d7")).contains("works of")
-  expect game.state.town.population() > 0 and game.readings().is_empty()
+  expect game.town().population() > 0 and game.readings().is_empty()
 }
 
 test "coloring 7 is the minutes saved from the landing, whichever town is shown" {
@@ -790,13 +713,6 @@ test "the whole valley fits 114 by 28, or 154 by 29 in any coloring" {
   expect lines[1].starts_with("•") and lines[grid.rows].contains("•")
 }
 
-// The header is left out, since it has an arrow while the years run.
-fn arrows_shown(screen: Str) -> Text {
-  ["◀", "▲", "▼", "▶"]
-    .filter(arrow => screen.lines()[1..].any(line => line.contains(arrow)))
-    .join("")
-}
-
 test "a cropped map has an arrow on each side that has more" {
   (size, keys, arrows) = each(
     ((80, 24), "", "◀▲▼▶"),
@@ -829,26 +745,15 @@ test "the help gives the keys that compare and mentions withdrawn bids, at 80 by
   expect screen.contains("19,13") and screen.contains("Without the works of 1800")
 }
 
-fn Game.ground_at(self, column: Int, row: Int) -> Ground {
-  @state.town.land.grounds[at(column, row)]
-}
-
-// Returns the column where the road west from the landing ends.
-fn Game.road_end(self) -> Int {
-  var column = 20
-  while @ground_at(column - 1, 13) is :road { column -= 1 }
-  column
-}
-
 test "u takes back one stroke each time, lifts the pen and goes to that cell" {
   var game = Game((80, 24))
   expect game.press("rHHu").contains("Took back the stroke at 10,13.")
-  expect game.state.cursor == at(10, 13) and game.ground_at(10, 13) == :field
+  expect game.state.cursor == position(10, 13) and game.ground_at(10, 13) == :field
   expect game.road_end() == 11
   game.press("k")
   expect game.ground_at(10, 12) == :field
   game.press("uuuu")
-  expect game.state.cursor == at(14, 13) and game.road_end() == 15
+  expect game.state.cursor == position(14, 13) and game.road_end() == 15
   expect game.press("d").contains("Population 50 = 50 arrived - 0 left")
 }
 
@@ -864,7 +769,7 @@ test "u gives back a bridge that was taken up, and then the river under it" {
   var game = Game((80, 24))
   game.press("bLhhxu")
   expect game.ground_at(23, 13) == :bridge
-  expect game.go_to(at(25, 13)).contains("5 min on foot from the landing")
+  expect game.go_to(position(25, 13)).contains("5 min on foot from the landing")
   game.press("uuu")
   expect [22, 23, 24, 25].map(column => game.ground_at(column, 13))
     == [:bridge, :river, :field, :field]
@@ -940,9 +845,9 @@ test "u leaves the coloring and the clock alone" {
 test "u brings back a tenant who was turned out, and the town grows as if they never were" {
   var game = Game(), other = Game()
   game.press("rHHdlrj\r")
-  expect game.ground(-9, 1) == :road
+  expect game.ground_at(11, 14) == :road
   expect game.press("u1") == other.press("rHHdlj") and other.press("").contains("Auction of")
-  expect game.press("dw") == other.press("dw") and game.state.town == other.state.town
+  expect game.press("dw") == other.press("dw") and game.town() == other.town()
 }
 
 test "the help and each pen's hint give u, at 80 by 24" {
@@ -953,12 +858,6 @@ test "the help and each pen's hint give u, at 80 by 24" {
     .contains("│ u                 takes back this year's latest stroke of the pen")
 }
 
-// Returns the twin's ground along the landing's row, from one column to another.
-fn Game.twin_street(self, first: Int, last: Int) -> List<Ground> {
-  twin = @state.twin else panic("there are no works")
-  copy twin.town.land.grounds[at(first, 13)..=at(last, 13)]
-}
-
 // A cut-off road down column 15 in 1800. It's then 1801, with the cursor on 15,13.
 const side_road = "KHrJJrKn"
 
@@ -966,10 +865,10 @@ test "the twin gets the whole of a street that crossed the chosen road" {
   var game = Game(), other = Game()
   expect table_shown(game.press("{side_road}Lrh\rHHdd[w"))[1] == "Population 112 76 +36"
   other.press("nrh\rHHdd")
-  expect game.state.twin?.town == some(other.state.town)
+  expect game.twin_town() == other.town()
   expect game.press("wt").contains("Population 76 = 111 arrived - 35 left")
-  expect game.go_to(at(15, 13)).contains(" Road")
-  expect game.go_to(at(9, 13)).contains("11 min on foot from the landing")
+  expect game.go_to(position(15, 13)).contains(" Road")
+  expect game.go_to(position(9, 13)).contains("11 min on foot from the landing")
 }
 
 test "a footpath that crossed the chosen road is a footpath there in the twin" {
@@ -1018,7 +917,7 @@ test "a road that's retraced counts only in a year that has strokes" {
   screen = game.press("rHrnrLn]t")
   expect screen.contains("Without the works of 1800")
   expect screen.contains("Population 6 = 6 arrived - 0 left")
-  expect game.state.twin?.town.land == some(App.new(1).town.land)
+  expect game.twin_town().land == Game().town().land
 
   expect other.press("rHrnrLrKKHrrn[t").contains("Without the works of 1800")
   expect other.twin_street(15, 19).all(ground => ground is :road)
@@ -1028,7 +927,7 @@ test "a pen that's stopped by a tenant leaves nothing for the twin" {
   var game = Game()
   expect game.press("rHrnKKrrJJLhjr").contains("is in the way")
   game.press("[t")
-  expect game.state.twin?.town.land.grounds[at(19, 14)] == :field
+  expect game.twin_town().land.grounds[position(19, 14)] == :field
 }
 
 // Works in each year from 1800 to 1804, every one of which changes the town.
@@ -1066,10 +965,6 @@ test "a choice's notice has its three seconds once the twin has grown" {
   game.wait(end_of_run)
   expect game.wait(2950ms).contains("The works of 1803 are chosen.")
   expect game.wait(100ms).contains("This year: ")
-}
-
-fn without_hint(screen: Str) -> List<Text> {
-  screen.lines()[..22].map(line => copy line) + [copy screen.lines()[23]]
 }
 
 test "however quickly keys follow [ and ], they do what they would after a wait" (
