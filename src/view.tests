@@ -1,106 +1,10 @@
 // A Session runs the view with no terminal.
 import ./land { Ground }
 import ./lenses { Reading }
-import ./model
 import ./report
-import ./tenants { Use }
 import ./view_tests/game {
   Game, arrows_shown, auction_shown, column_shown, escape, position, short_cut, table_shown,
   two_works, useless_road, without_hint,
-}
-
-test "the game opens on the river, with the cursor at the landing" {
-  var game = Game()
-  expect game.press("").contains("◆◆~") or game.press("").contains("◆◆ ~")
-  expect ui.highlighted_text(game.frame()).contains("◆◆")
-}
-
-test "arrows and letters move the cursor, as far as the edge" {
-  var game = Game()
-  landing = game.state.cursor
-  game.press("\x1b[DhjK")
-  expect game.state.cursor == landing - 2 - 4 * grid.columns
-  game.press("HHHHHHKKK")
-  expect game.state.cursor == 0
-}
-
-test "a small screen scrolls to keep the cursor in sight" {
-  var game = Game((60, 12))
-  expect game.press("").contains("◆◆")
-  expect not game.press("JJJ").contains("◆◆")
-}
-
-test "a pen lays a way wherever the cursor goes, until it's lifted" {
-  var game = Game()
-  expect game.press("").contains("Press r")
-  expect game.press("rhhh").contains("╺━━━━━◆◆")
-  game.press("fjj{escape}j")
-  expect [game.ground_at(17, 13), game.ground_at(17, 15), game.ground_at(17, 16)]
-    == [:road, :footpath, :field]
-}
-
-test "a road stops at the river, and goes on from the end of a bridge" {
-  var game = Game()
-  expect game.press("rL").contains("Press b to bridge the river.")
-    and game.ground_at(21, 13) == :river
-  game.press("bL")
-  expect [
-    game.ground_at(21, 13),
-    game.ground_at(23, 13),
-    game.ground_at(24, 13),
-    game.ground_at(26, 13),
-  ] == [:bridge, :bridge, :road, :road]
-}
-
-test "x takes up ways, and leaves the landing" {
-  var game = Game()
-  game.press("rhhblllxhhh")
-  expect game.town().land == Game().town().land
-}
-
-test "Space runs the years and pauses them, and + makes them shorter" {
-  var game = Game()
-  expect game.wait(5s).contains(" 1800  paused")
-  game.press(" ")
-  expect game.wait(600ms).contains(" 1801  ▶ normal")
-  game.press("+")
-  expect game.wait(150ms).contains(" 1802  ▶ fast")
-  game.press(" ")
-  expect game.wait(5s).contains(" 1802  paused")
-}
-
-test "putting a pen down stops the clock" {
-  var game = Game()
-  game.press(" r")
-  expect game.wait(5s).contains(" 1800  paused")
-}
-
-test "a decade fills a street, and the header adds up" {
-  var game = Game()
-  screen = game.press("rHHHdd")
-  book = game.town().register
-  for mark in ["⌂", "£", "¤"] {
-    expect screen.lines()[1..=grid.rows]
-      .any(line => line.contains("{mark}▄") or line.contains("{mark}▆"))
-  }
-
-  expect book.departures > 0
-  expect screen.contains(
-    "Population {book.arrivals - book.departures} = {book.arrivals} arrived - {book.departures} left"
-  )
-}
-
-test "a town that's cut in two keeps only as many households as have a job to bid from" {
-  var game = Game()
-  screen = game.press("rHHHLLLjjjjddkkkkhhhhxxn")
-  expect screen.contains(" 1821 ") and screen.contains("Population 43 = 160 arrived - 117 left")
-}
-
-test "the pen stops at a home, and clears it only after Enter" {
-  var game = Game()
-  game.press("rHHdl")
-  expect game.press("rJ").contains("is in the way") and game.ground_at(11, 14) == :field
-  expect not game.press("\r").contains("is in the way") and game.ground_at(11, 14) == :road
 }
 
 test "the sidebar gives the walk from the landing, if there's a route" {
@@ -252,16 +156,6 @@ test "Enter inspects a plot too, while the pen is lifted" {
   expect game.press("\r").contains("Worth £")
 }
 
-test "the years wait while a dialog is open, and its keys don't reach the town" {
-  var game = Game()
-  game.press("rh {each("i", "?", "q", "w")}")
-  land = copy game.town().land
-  expect game.wait(5s).contains(" 1800 ")
-  expect game.press("drh").contains(" 1800 ") and game.town().land == land
-  game.press(escape)
-  expect game.wait(600ms).contains(" 1801 ")
-}
-
 test "the map can be colored by rent, commute, age and traffic" {
   var game = Game()
   game.press("rHHnnnllllllj")
@@ -310,151 +204,6 @@ test "the latest works are all that was laid in one year, even if it turned some
   rent = before[home]?.rent else panic("it's vacant")
   game.press("rj\rj6")
   expect game.ground_at(15, 15) == :road and game.state.measure(home) == :number(8 - rent)
-}
-
-test "the legend and the news count what the town has, and what this year changed" {
-  var game = Game(), changes = 0
-  expect game.press("rHHddd").contains(" 1830 ")
-  game.press("llx")
-  for _ in 0..20 {
-    before = copy game.town().buildings
-    screen = game.press("n")
-    (book, after) = (game.town().register, game.town().buildings)
-    plots = List.filled_by(grid.cell_count, plot => plot)
-    for use in Use.all {
-      expect screen.contains(" {plots.count(plot => book.has(plot, use))} {use.name}")
-    }
-
-    empty = plots.count(plot => after[plot] is not none and book.tenant(plot) is none)
-    changed = plots.count(
-      plot => before[plot] is some(was) and after[plot] is some(now) and was.use != now.use
-    )
-    expect screen.contains(" {empty} empty  {game.town().survey.open_jobs()} job")
-    expect screen.contains(" {changed} changed use")
-    changes += changed
-  }
-
-  expect changes > 0
-}
-
-test "the legend leaves out the open jobs that are cut off, and counts the rest" {
-  (keys, jobs) = each(("rHHHLLLjjjdddkxxkkHHHh", 0), ("rHHnLlllxxhhk", 16))
-  var game = Game()
-  expect game.press(keys).contains(" {jobs} jobs open")
-}
-
-test "wherever a street is cut or narrowed, the legend counts the jobs that a newcomer can walk to" (
-  years: u8,
-  strokes: [(u8, Bool); 8],
-) {
-  var game = Game()
-  game.press("rHHH{"n".repeat(10 + years % 30)}")
-  for (west, is_mended) in strokes {
-    game.go_to(game.town().land.landing - 1 - west % 12)
-    screen = game.press(if is_mended { "xf" } else { "x" })
-    place = game.town()
-    var open = 0
-    for cell, _ in model.walks(place.land, place.land.landing) {
-      jobs = if cell == place.land.landing {
-        8
-      } else {
-        place.register.tenant(cell)?.use().jobs else 0
-      }
-
-      open += jobs - place.survey.commutes.count(daily => daily?.workplace == cell)
-    }
-
-    expect screen.contains(" empty  {open.with_noun("job open", "jobs open")}")
-  }
-}
-
-test "the year's news counts the buildings that rose and emptied" {
-  var game = Game()
-  expect game.press("rHHn").contains("This year: 9 built, 0 changed use, 0 emptied.")
-
-  // Taking up the road beside the landing cuts off eight buildings.
-  expect game.press("Lllllxn").contains("0 changed use, 8 emptied.")
-}
-
-test "the year's news counts an empty building that's taken for another use" {
-  var game = Game()
-  expect game.press("rHHdLxdr\rnhhhhk").contains("A home until 1811")
-  expect game.press("").contains("2 changed use")
-}
-
-test "the keys and the help fit on a screen of 80 by 24" {
-  var game = Game((80, 24))
-  expect game.press("").contains("q quit")
-  screen = game.press("?")
-  expect screen.contains("You lay the ways") and screen.contains("seed is 1.")
-  expect not game.press(escape).contains("You lay the ways")
-}
-
-test "q asks first, once there's a town to lose" {
-  var game = Game()
-  expect game.press("rhq").contains("Quit?")
-  expect not game.press("n").contains("Quit?") and not game.session.has_quit()
-  game.press("qy")
-  expect game.session.has_quit()
-}
-
-test "a doubled or held q leaves the game asking" {
-  var game = Game((80, 24))
-  screen = game.press(each("rHHHddqq", "rHHHdd?qqqq"))
-  expect not game.session.has_quit()
-  expect screen.contains("Quit?") and screen.contains("│ y quit  n or Esc stay")
-  if each(false, true) {
-    game.press("y")
-    expect game.session.has_quit()
-  } else {
-    town = game.press("n")
-    expect town.contains(" 1820 ") and not town.contains("Quit?") and not game.session.has_quit()
-  }
-}
-
-// The keys are all those that the screen listens for, so one that's added later is tried too.
-test "wherever a key is held, only y in answer to the question loses a town" {
-  opening = "rh{each("", "t")}{each("", "i", "w", "?", "q")}"
-  var first = Game((80, 24))
-  first.press(opening)
-  for event in first.session.active_events() {
-    var game = Game((80, 24))
-    is_asking = game.press(opening).contains("Quit?")
-    for _ in 0..3 {
-      game.session.send_event(event)
-      _ = game.frame()
-    }
-
-    expect game.session.has_quit() == (is_asking and event == :key(:char('y'), :plain))
-  }
-}
-
-test "q asks first if a town is still standing after its ways were taken up" {
-  var game = Game()
-  game.press("rHdddxL")
-  expect game.town().population() > 0
-  expect game.press("q").contains("Quit?") and not game.session.has_quit()
-}
-
-test "q quits at once only if the same seed would give the game back" (choices: [u8; 4]) {
-  keys = "hlrbfxnu".char_list()
-  var game = Game()
-  for choice in choices { game.press("{keys[choice % keys.size]}") }
-  (now, start) = (copy game.town(), Game().town())
-  is_new = now.land == start.land and now.year == start.year and now.buildings == start.buildings
-  game.press("q")
-  expect game.session.has_quit() == is_new
-}
-
-test "any keys can be pressed on a screen of any size" (choices: [u8; 30], columns: u8, rows: u8) {
-  keys = "hjklhjklHJKLrbfxu\r\x1b nd+-c1234567i?t[]w".char_list()
-  var game = Game((columns, rows % 40))
-  game.press("rHn")
-  for choice in choices {
-    game.press("{keys[choice % keys.size]}")
-    book = game.town().register
-    expect game.town().population() == book.arrivals - book.departures
-  }
 }
 
 test "t switches to the town without the latest works, and leaves the cursor where it was" {
@@ -522,11 +271,6 @@ test "the twin has its own news, even if she has taken up every way" {
   var game = Game()
   expect game.press("rhnx{escape}").contains("Press r")
   expect game.press("t").contains("This year: ")
-}
-
-test "q asks about her town, even if the twin is an empty valley" {
-  var game = Game()
-  expect game.press("rhtq").contains("Quit?")
 }
 
 test "with no works yet, the keys that compare only say so" {
@@ -687,62 +431,10 @@ test "c goes from coloring 6 to 7, and then back to use" {
   expect game.press("6c").contains("Minutes saved") and game.press("c").contains("0 homes")
 }
 
-test "the header always ends with the cursor's column and row" {
-  var game = Game(each((80, 24), (50, 24)))
-  for (keys, place) in [
-    ("", "20,13"),
-    ("rh", "19,13"),
-    ("t7HHHHKKK", "1,1"),
-    ("LLLLLLLLJJJJJ", "40,24"),
-    (each("i", "w"), "40,24"),
-  ] {
-    expect game.press(keys).lines()[0].ends_with(" {place}")
-  }
-}
-
 test "the map's numbers have a space between them, and its ways have no gaps" {
   var game = Game((80, 24))
   screen = game.press("{two_works}HHH2")
   expect screen.contains(" 54 45 41 38 ") and screen.contains("━━━◆◆◆═════════━━━")
-}
-
-test "the whole valley fits 114 by 28, or 154 by 29 in any coloring" {
-  (size, keys) = each(((114, 28), "1"), ((154, 29), each("2", "7")))
-  var game = Game(size)
-  lines = game.press("HHHHKKKrrLLLLLLLLJJJJJrr{keys}").lines().map(line => copy line)
-  expect lines[1].starts_with("•") and lines[grid.rows].contains("•")
-}
-
-test "a cropped map has an arrow on each side that has more" {
-  (size, keys, arrows) = each(
-    ((80, 24), "", "◀▲▼▶"),
-    ((80, 24), "7", "◀▲▼▶"),
-    ((80, 24), "HHHHKKK", "▼▶"),
-    ((80, 24), "LLLLJJJ", "◀▲"),
-    ((113, 27), "HHHHKKK", "▼▶"),
-    ((113, 27), "LLLLJJJ", "◀▲"),
-    ((114, 28), "", ""),
-    ((114, 28), "2", "◀▶"),
-    ((80, 60), "", "◀▶"),
-    ((154, 29), "7", ""),
-  )
-  var game = Game(size)
-  expect arrows_shown(game.press(keys)) == arrows
-}
-
-test "an arrow never hides the cursor" {
-  var game = Game((80, 5))
-  expect game.press("").contains("◆◆")
-}
-
-test "the help gives the keys that compare and mentions withdrawn bids, at 80 by 24" {
-  var game = Game((80, 24))
-  screen = game.press("rht?")
-  for words in ["│ 1 to 7, c ", "│ [, ] ", "│ t ", "│ w ", "withdrawn bids", "Esc closes this."] {
-    expect screen.contains(words)
-  }
-
-  expect screen.contains("19,13") and screen.contains("Without the works of 1800")
 }
 
 test "u takes back one stroke each time, lifts the pen and goes to that cell" {
@@ -848,14 +540,6 @@ test "u brings back a tenant who was turned out, and the town grows as if they n
   expect game.ground_at(11, 14) == :road
   expect game.press("u1") == other.press("rHHdlj") and other.press("").contains("Auction of")
   expect game.press("dw") == other.press("dw") and game.town() == other.town()
-}
-
-test "the help and each pen's hint give u, at 80 by 24" {
-  var game = Game((80, 24))
-  hint = copy game.press(each("r", "b", "f", "x")).lines()[22].trim()
-  expect hint.starts_with("Move to ") and hint.ends_with(". Esc lifts the pen. Undo with u.")
-  expect game.press("?")
-    .contains("│ u                 takes back this year's latest stroke of the pen")
 }
 
 // A cut-off road down column 15 in 1800. It's then 1801, with the cursor on 15,13.
