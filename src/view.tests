@@ -1,209 +1,8 @@
 // A Session runs the view with no terminal.
 import ./land { Ground }
-import ./lenses { Reading }
-import ./report
 import ./view_tests/game {
   Game, arrows_shown, auction_shown, column_shown, escape, position, short_cut, table_shown,
   two_works, useless_road, without_hint,
-}
-
-test "the sidebar gives the walk from the landing, if there's a route" {
-  var game = Game()
-  expect game.press("rHrj").contains("6 min on foot from the landing")
-  expect game.press("j").contains("No route from the landing")
-}
-
-test "a household with a road to the landing and no job says that the jobs are taken" {
-  var game = Game()
-  screen = game.press("rHHHLLLjjjdddkxxkkHHHh")
-  expect screen.contains("Doyle household") and screen.contains("All jobs within reach are taken")
-}
-
-test "a household that's cut off from every workplace has no job within reach" {
-  var game = Game()
-  screen = game.press("rHHnLlllxxhhk")
-  expect screen.contains("Yang household") and screen.contains("No job within reach")
-}
-
-test "the sidebar shows who won a plot, and who lost it" {
-  var game = Game()
-  screen = game.press("rHHnlllllllllj")
-  held = game.town().register.tenancies[game.state.cursor] else panic("it's vacant")
-  expect screen.contains("Auction of 1801") and screen.contains("Rent £{held.rent}")
-  expect screen.contains("won   £{held.rent}  {held.tenant().name()}")
-  expect held.sale.losers.size > 2
-  for bid in held.sale.losers {
-    expect screen.contains("lost  £{bid.amount}  {bid.bidder.name()}")
-  }
-}
-
-test "every losing bid can be reached by scrolling, however small the screen" {
-  var game = Game((80, 12))
-  expect game.press("rHHnlllllllllj").contains("more: press i")
-  held = game.town().register.tenancies[game.state.cursor] else panic("it's vacant")
-  var seen = game.press("i")
-  expect seen.contains("Worth £")
-  for _ in report.summary(game.town(), game.state.cursor) { seen += game.press("\x1b[B") }
-  for bid in held.sale.losers {
-    expect seen.contains("lost  £{bid.amount}  {bid.bidder.name()}")
-  }
-}
-
-fn is_loser(line: Text) -> Bool { line.starts_with("lost ") }
-
-test "an auction of over forty bids shows each loser once, from the highest to the lowest" {
-  var game = Game((80, 24))
-  game.press("rHHHrLLLbLLLLrddd")
-  tenancies = copy game.town().register.tenancies
-  plot = tenancies.find_max_by(held => held?.sale.losers.size else 0) else panic("no plots")
-  held = tenancies[plot] else panic("it's vacant")
-  losers = held.sale.losers.map(bid => "lost {"£{bid.amount}".pad_start(4)}  {bid.bidder.name()}")
-  expect losers.size > 40 and held.sale.losers.map(bid => -bid.amount).is_sorted()
-
-  beside_map = auction_shown(game.go_to(plot)).filter(is_loser)
-  expect beside_map == losers[..beside_map.size]
-  expect game.press("").contains("and {losers.size - beside_map.size} more: press i")
-
-  // Each press of the arrow brings in one more line.
-  var seen = auction_shown(game.press("i")).filter(is_loser)
-  for _ in seen.size..losers.size {
-    seen.push(
-      auction_shown(game.press("\x1b[B")).last_where(is_loser) else panic("no bid is shown")
-    )
-  }
-
-  expect seen == losers
-}
-
-const gale_auction: List<Text> = [
-  "Auction of 1801, 9 bids",
-  "won   £31  Gale household",
-  "Withdrawn, having won elsewhere",
-  "£44  Ives's tannery, paid £48",
-  "£41  Sato household, paid £53",
-  "£40  Evans household, paid £50",
-  "£37  Birch household, paid £39",
-  "£37  Drake household, paid £41",
-  "£35  Cole household, paid £37",
-  "£34  Lund household, paid £36",
-  "£32  Yang household, paid £32",
-]
-
-test "the sidebar shows the withdrawn bids, whose figures don't follow the rents" {
-  var game = Game()
-  expect auction_shown(game.press("rHHnLlj")) == gale_auction
-  later = game.press("nnn")
-  expect later.contains("Rent £35") and auction_shown(later) == gale_auction
-}
-
-test "withdrawn bids come after those that lost" {
-  var game = Game()
-  lines = auction_shown(game.press("rHHnLLhk"))
-  expect lines[..2] == ["Auction of 1801, 9 bids", "won   £50  Evans household"]
-  expect lines[2..9].all(is_loser)
-  expect lines[9..] == ["Withdrawn, having won elsewhere", "£51  Sato household, paid £53"]
-}
-
-test "a bid that lost stays lost when its bidder goes on to win another plot" {
-  var game = Game()
-  lines = auction_shown(game.press("rHHnLLj"))
-  expect lines[..3]
-    == ["Auction of 1801, 9 bids", "won   £53  Sato household", "lost  £52  Evans household"]
-  expect lines.size == 10 and lines[2..].all(is_loser)
-}
-
-test "a plot that nobody else bid for is unopposed" {
-  var game = Game()
-  lines = auction_shown(game.press("rHHddLxdr\rnk"))
-  expect lines.size == 2 and lines[0] == "Auction of 1830, unopposed"
-  expect lines[1].ends_with("Keane household")
-}
-
-test "a household that works at the tannery doesn't bid for the tannery's plot" {
-  var game = Game()
-  expect game.press("rHHHdn").contains("Population 110 = 113 arrived - 3 left")
-  screen = game.press("nLLLhj")
-  expect auction_shown(screen).map(line => copy line.cut_text(", paid").0) == [
-    "Auction of 1812, 6 bids",
-    "won   £48  Ives's tannery",
-    "lost  £44  Khan's dyeworks",
-    "lost  £40  Birch household",
-    "lost  £40  Frost's pharmacy",
-    "lost  £29  Kim household",
-    "Withdrawn, having won elsewhere",
-    "£45  Adler's drapery",
-  ]
-  expect screen.contains("Population 104 = 113 arrived - 9 left")
-}
-
-test "each withdrawn bid can be read whole in the inspector, at 80 by 24" {
-  var game = Game((80, 24))
-  screen = game.press("rHHnLlji")
-  for line in gale_auction { expect screen.contains(line) }
-}
-
-test "the inspector scrolls to the withdrawn bids that a small screen hides" {
-  var game = Game((80, 12))
-  var seen = game.press("rHHnLlji")
-  expect not seen.contains(", paid")
-  for _ in report.summary(game.town(), game.state.cursor) { seen += game.press("\x1b[B") }
-  for line in gale_auction { expect seen.contains(line) }
-}
-
-test "Enter inspects a plot too, while the pen is lifted" {
-  var game = Game()
-  expect not game.press("rHHnlllllllllj").contains("Worth £")
-  expect game.press("\r").contains("Worth £")
-}
-
-test "the map can be colored by rent, commute, age and traffic" {
-  var game = Game()
-  game.press("rHHnnnllllllj")
-  (place, home) = (copy game.town(), game.state.cursor)
-  rent = place.register.tenancies[home]?.rent else panic("it's vacant")
-  minutes = place.survey.commutes[home]?.minutes else panic("it has no commute")
-  built = place.buildings[home]?.built else panic("it has no building")
-  for (key, title, value) in [
-    ("2", "Rent, £", rent),
-    ("3", "Commute,", minutes),
-    ("4", "Age,", 1803 - built),
-  ] {
-    screen = game.press(key)
-    expect screen.contains(title) and screen.contains("here: {value}")
-    expect ui.highlighted_text(game.frame()).lines().last() == "{value}"
-  }
-
-  expect game.press("ck").contains("here: {place.survey.traffic[home - grid.columns]}")
-  expect game.press("1").contains("homes")
-}
-
-test "coloring 6 compares rents with those of a game that never had the latest works" {
-  var game = Game(), other = Game()
-  expect game.press("rHHnn6").contains("Rent added by works of 1800")
-
-  // A pen that lays nothing isn't a work.
-  expect game.press("rlr").contains("works of 1800")
-  expect game.press("rHnnn").contains("works of 1802")
-  other.press("rHHnnnnn")
-  for plot, now in game.town().register.tenancies {
-    expected = match (other.town().register.tenancies[plot]?.rent, now?.rent) {
-      (some(without), some(rent)) => some(rent - without)
-      (none, some(rent)) => some(rent - 8)
-      (some(without), none) => some(8 - without)
-      (none, none) => none
-    }
-
-    expect game.state.measure(plot) == expected.map(pounds => Reading.number(pounds))
-  }
-}
-
-test "the latest works are all that was laid in one year, even if it turned someone out" {
-  var game = Game()
-  game.press("rHHnnlllll")
-  (home, before) = (game.state.cursor + grid.columns, copy game.town().register.tenancies)
-  rent = before[home]?.rent else panic("it's vacant")
-  game.press("rj\rj6")
-  expect game.ground_at(15, 15) == :road and game.state.measure(home) == :number(8 - rent)
 }
 
 test "t switches to the town without the latest works, and leaves the cursor where it was" {
@@ -344,97 +143,6 @@ test "in the twin, a later stroke follows the rules for the twin's ground and tu
   expect twin.contains("Population 89 = 183 arrived - 94 left")
   expect game.go_to(position(15, 13)).contains(" Road") and game.press("t").contains(" Footpath")
   expect game.press("tk").contains(" Footpath")
-}
-
-test "w sets the two towns' figures side by side, whichever is shown" {
-  var game = Game((80, 24))
-  screen = game.press("{two_works}{each("", "t", "[]]")}w")
-  expect screen.contains("What the works of 1820 did") and screen.contains("partly luck.")
-  expect table_shown(screen) == [
-    "With Without Difference",
-    "Population 196 91 +105",
-    "Homes 48 24 +24",
-    "Shops 4 3 +1",
-    "Workshops 6 5 +1",
-    "Empty buildings 0 0 0",
-    "Mean commute 10.4 9.5 +0.9",
-    "Mean rent 35.8 38.1 -2.3",
-    "Total rent 2078 1219 +859",
-  ]
-  expect not game.press(each("w", escape)).contains("What the works")
-}
-
-test "w compares with the works that are chosen" {
-  var game = Game((80, 24))
-  screen = game.press("{two_works}{each("[", "[[")}w")
-  expect screen.contains("What the works of 1800 did")
-  expect column_shown(screen, 1) == "99 26 0 2 0 6.3 34.5 965"
-}
-
-test "a useless road makes no difference to any figure" {
-  var game = Game((80, 24))
-  expect column_shown(game.press("{useless_road}w"), 2) == "0 0 0 0 0 0.0 0.0 0"
-}
-
-test "this year's works haven't changed the population yet" {
-  var game = Game((80, 24))
-  expect table_shown(game.press("{short_cut}w"))[1] == "Population 36 36 0"
-}
-
-test "before anyone has come, the means are none and the rest is 0" {
-  var game = Game((80, 24))
-  screen = game.press("rHHw")
-  expect screen.contains("What the works of 1800 did")
-  for column in 0..3 {
-    expect column_shown(screen, column) == "0 0 0 0 0 none none 0"
-  }
-}
-
-test "coloring 6 is her rent minus the twin's, whichever town is shown" {
-  var game = Game((80, 24))
-  expect game.press("{two_works}6{each("", "t")}").contains("Rent added by works of 1820")
-  expect game.reading_at(20, 14) == "138" and game.reading_at(17, 12) == "-42"
-  expect game.reading_at(23, 12) == "46" and game.reading_at(9, 14) == "0"
-  expect game.reading_at(10, 13) is none
-}
-
-test "a useless road adds nothing to any rent" {
-  var game = Game()
-  game.press("{useless_road}6")
-  expect game.readings() == List.filled(32, Reading.number(0))
-}
-
-test "with no works yet, a coloring that compares measures nothing" {
-  var game = Game()
-  expect not game.press(each("d6", "d7")).contains("works of")
-  expect game.town().population() > 0 and game.readings().is_empty()
-}
-
-test "coloring 7 is the minutes saved from the landing, whichever town is shown" {
-  var game = Game((80, 24))
-  expect game.press("{short_cut}7{each("", "t")}").contains("Minutes saved by works of 1801")
-  expect game.reading_at(15, 8) == "6" and game.reading_at(12, 8) == "0"
-  expect game.reading_at(15, 12) == "-1" and game.reading_at(1, 1) is none
-  expect game.reading_at(14, 10) == "opened" and ui.highlighted_text(game.frame()).contains("**")
-}
-
-test "coloring 7 marks what the works cut off, and its legend explains both marks" {
-  var game = Game((80, 24))
-  screen = game.press("rHHHdLLxdd7{each("", "t")}")
-  expect screen.contains("** opened: a route only with the works")
-  expect screen.contains("XX cut off: a route only without them")
-  expect game.reading_at(10, 13) == "cut off" and ui.highlighted_text(game.frame()).contains("XX")
-}
-
-test "c goes from coloring 6 to 7, and then back to use" {
-  var game = Game()
-  expect game.press("6c").contains("Minutes saved") and game.press("c").contains("0 homes")
-}
-
-test "the map's numbers have a space between them, and its ways have no gaps" {
-  var game = Game((80, 24))
-  screen = game.press("{two_works}HHH2")
-  expect screen.contains(" 54 45 41 38 ") and screen.contains("━━━◆◆◆═════════━━━")
 }
 
 test "u takes back one stroke each time, lifts the pen and goes to that cell" {
