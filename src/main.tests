@@ -28,6 +28,13 @@ test "the valley is the one whose seed is given" {
   expect main() == 0 and Stdout.out.contains("4321")
 }
 
+test "a seed that isn't a whole number in range is refused" {
+  (seed, message) =
+    each(("abc", "SEED has to be an integer"), ("4294967296", "SEED must be from 0 to 4294967295"))
+  Env.arguments = [seed]
+  expect main() == 2 and Log.lines.any(line => line.contains(message))
+}
+
 test "after a doubled q the town is still there, and y ends the game with success" {
   run_as_written()
   Env.arguments = ["1"]

@@ -50,6 +50,14 @@ test "coloring 6 is her rent minus the twin's, whichever town is shown" {
   expect game.reading_at(10, 13) is none
 }
 
+test "a number that doesn't fit on the map is drawn as its sign, and the legend gives it whole" {
+  (column, row, drawn, whole) = each((17, 12, "--", "-42"), (20, 14, "++", "138"))
+  var game = Game()
+  game.press("{two_works}6")
+  expect game.reading_at(column, row) == whole
+  expect ui.highlighted_text(game.frame()).lines().last() == drawn
+}
+
 test "coloring 6 compares rents with those of a game that never had the latest works" {
   var game = Game(), other = Game()
   expect game.press("rHHnn6").contains("Rent added by works of 1800")

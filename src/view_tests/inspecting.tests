@@ -7,6 +7,14 @@ test "the sidebar gives the walk from the landing, if there's a route" {
   expect game.press("j").contains("No route from the landing")
 }
 
+test "the sidebar says what the landing is, and how many of its jobs are filled" {
+  var game = Game()
+  screen = game.press("rHHdLL")
+  for line in ["The landing", "Everyone arrives here by boat", "8 of 8 jobs filled"] {
+    expect screen.contains(line)
+  }
+}
+
 test "a household with a road to the landing and no job says that the jobs are taken" {
   var game = Game()
   screen = game.press("rHHHLLLjjjdddkxxkkHHHh")

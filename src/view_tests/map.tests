@@ -18,6 +18,11 @@ test "arrows and letters move the cursor, as far as the edge" {
   expect game.state.cursor == 0
 }
 
+test "Shift and an arrow move the cursor five cells" {
+  var game = Game()
+  expect game.press("\x1b[1;2D\x1b[1;2A").lines()[0].ends_with(" 15,8")
+}
+
 test "the header always ends with the cursor's column and row" {
   var game = Game(each((80, 24), (50, 24)))
   for (keys, place) in [

@@ -29,6 +29,16 @@ test "the eraser takes up in the twin what the chosen works had taken up in her 
   expect game.twin_street(15, 18) == [:field, :field, :field, :road]
 }
 
+test "a pass keeps its pen, so only a bridge's pen gives the twin the chosen bridge" {
+  (pen, street) = each(
+    ("r", [Ground.river, :river, :river, :road, :road]),
+    ("b", [Ground.bridge, :bridge, :bridge, :field, :field]),
+  )
+  var game = Game()
+  expect game.press("bLn{pen}hhhhhhh[t").contains("Without the works of 1800")
+  expect game.twin_street(21, 25) == street
+}
+
 test "a pass belongs to its year's works, whether it comes before their first stroke or after" {
   (keys, street) =
     each(("rh[t", [Ground.road, :road, :field]), ("lrr[hrrt", [Ground.field, :road, :road]))

@@ -15,6 +15,16 @@ test "Space runs the years and pauses them, and + makes them shorter" {
   expect game.wait(5s).contains(" 1802  paused")
 }
 
+test "- slows the years and = speeds them up, as far as slow and fast" {
+  var game = Game()
+  expect game.press(" -").contains("▶ slow")
+  expect game.wait(600ms).contains(" 1801 ")  // The year that had begun isn't made longer.
+  expect game.wait(1499ms).contains(" 1801 ") and game.wait(1ms).contains(" 1802 ")
+  for (key, speed) in [("-", "slow"), ("=", "normal"), ("=", "fast"), ("+", "fast")] {
+    expect game.press(key).contains("▶ {speed}")
+  }
+}
+
 test "putting a pen down stops the clock" {
   var game = Game()
   game.press(" r")
@@ -44,6 +54,12 @@ test "a decade fills a street, and the header adds up" {
   expect screen.contains(
     "Population {book.arrivals - book.departures} = {book.arrivals} arrived - {book.departures} left"
   )
+}
+
+test "the header says when trade is brisk, and when it's slack" {
+  var game = Game(), later = Game()
+  expect game.press("rHHdLL").lines()[0].contains("Trade brisk")
+  expect later.press("rHHdddd").contains("Population 62 = 129 arrived - 67 left  Trade slack")
 }
 
 test "a town that's cut in two keeps only as many households as have a job to bid from" {
