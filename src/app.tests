@@ -98,7 +98,7 @@ table needs_no_change(work: Work, ground: Ground) -> Bool {
   _                    | _                => false
 }
 
-fn grown(seed: Int, marks: [Mark], until: Int) -> Town {
+fn town_from_marks(seed: Int, marks: [Mark], until: Int) -> Town {
   var place = Town(seed, Land(seed))
   loop {
     for mark in marks {
@@ -154,7 +154,7 @@ test "whatever she does, her town has every stroke, and the twin all that she dr
   }
 
   check_twin(state, strokes, marks)
-  expect state.town == grown(seed, strokes, state.town.year)
+  expect state.town == town_from_marks(seed, strokes, state.town.year)
 }
 
 fn stepped(strokes: [Mark], chosen: Int, toward: Toward) -> Int {
@@ -168,7 +168,7 @@ fn check_twin(state: App, strokes: [Mark], marks: [Mark]) {
   others = marks.filter(
     mark => mark.year != twin.works_year and strokes.any(stroke => stroke.year == mark.year)
   )
-  expect twin.town == grown(state.town.seed, others, state.town.year)
+  expect twin.town == town_from_marks(state.town.seed, others, state.town.year)
 }
 
 test "the minutes saved are the model's, whichever works are chosen and town is shown" (seed: u16) {

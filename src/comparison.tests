@@ -1,5 +1,5 @@
 import ./model
-import ./sketch { at, land_of }
+import ./sketch { at, town_of }
 
 fn figures(row: Row) -> Text { "{row.hers} {row.twin} {row.difference}" }
 
@@ -24,8 +24,7 @@ test "a whole difference has a sign unless it's zero" {
 }
 
 test "the mean commute leaves out households with no job, and empty buildings pay no rent" {
-  var place = Town(1, land_of(["", "L###########"]))
-  for _ in 0..10 { place.run_year() }
+  var place = town_of(["", "L###########"], years: 10)
   whole = copy place
   place.lay(at(8, 1), :removal)
   var minutes = List<Int>()

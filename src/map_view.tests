@@ -1,5 +1,6 @@
 import ./lenses { Lens }
 import ./model
+import ./sketch { every_cell }
 
 // A town grows round a ring road and along a street. The street is then cut off, and stands empty,
 // and part of the ring becomes a footpath, so that carts have to go the other way round.
@@ -43,7 +44,7 @@ fn plain_measure(place: Town, lens: Lens, cell: Cell) -> Int? {
     } else {
       none
     }
-    :rent_added | :minutes_saved => panic("view.tests and app.tests check those")
+    :rent_added | :minutes_saved => panic("view_tests/colorings.tests checks those")
   }
 }
 
@@ -52,7 +53,7 @@ test "a lens draws each cell's own number, and none where there's nothing to mea
   for lens in [Lens.rent, :commute, :age, :traffic] {
     state.lens = lens
     shown = drawn(state).map(each => each.text.trim().to_int())
-    expect shown == List.filled_by(grid.cell_count, cell => plain_measure(state.town, lens, cell))
+    expect shown == every_cell().map(cell => plain_measure(state.town, lens, cell))
   }
 }
 

@@ -1,16 +1,10 @@
 import ./land { Work }
 import ./model
-import ./sketch { at, land_of, profile_of }
+import ./sketch { at, land_of, profile_of, town_of }
 import ./tenants { Tenant, Use }
 
 // The footpath is a short cut to the lower street, and the bridge takes carts the long way round.
-const loop_with_short_cut: [Str] = ["......", "L#####", "-~~~~=", "######", "-....."]
-
-fn grown(seed: Int, years: Int) -> Town {
-  var place = Town(seed, land_of(loop_with_short_cut))
-  for _ in 0..years { place.run_year() }
-  place
-}
+const loop_with_short_cut: [Text] = ["......", "L#####", "-~~~~=", "######", "-....."]
 
 // Returns the lines that should give a time, or say why there's none.
 fn expected_times(place: Town, cell: Cell, walks: Map<Cell, Int>) -> List<Text> {
@@ -48,7 +42,7 @@ test "every time in a report is that of the right journey, whatever was just lai
   seed: u8,
   strokes: [Stroke; 3],
 ) {
-  var place = grown(seed, 6)
+  var place = town_of(loop_with_short_cut, years: 6, seed: seed)
   for stroke in strokes {
     place.lay(at(stroke.column % 7, stroke.row % 6), stroke.work) catch _ {}
     walks = model.walks(place.land, place.land.landing)
@@ -64,7 +58,7 @@ test "every time in a report is that of the right journey, whatever was just lai
 fn texts(lines: [Run]) -> List<Text> { lines.map(line => line.text) }
 
 test "a household's report gives its commute, which isn't its walk from the landing" {
-  (place, home) = (grown(1, 6), at(3, 4))
+  (place, home) = (town_of(loop_with_short_cut, years: 6), at(3, 4))
   expect place.survey.walks.minutes(home) == 7
   expect texts(summary(place, home))[..8] == [
     "Chen household",
@@ -81,7 +75,7 @@ test "a household's report gives its commute, which isn't its walk from the land
 }
 
 test "a workshop's report gives its time by cart, which can't take the short cut" {
-  (place, workshop) = (grown(1, 6), at(4, 4))
+  (place, workshop) = (town_of(loop_with_short_cut, years: 6), at(4, 4))
   expect place.survey.walks.minutes(workshop) == 8
   expect texts(summary(place, workshop))[3..5]
     == ["7 of 10 jobs filled", "9 min by cart to the landing"]
@@ -95,7 +89,7 @@ test "a workshop's report gives its time by cart, which can't take the short cut
 }
 
 test "a report says so when a tenant's route is gone" {
-  var place = grown(1, 6)
+  var place = town_of(loop_with_short_cut, years: 6)
   place.lay(at(5, 2), :removal)
   expect shown_times(place, at(4, 4)) == ["No cart road to the landing"]
   expect texts(worth(place, at(4, 4))) == ["Of no use to them now"]
@@ -105,7 +99,7 @@ test "a report says so when a tenant's route is gone" {
 }
 
 test "a shop's report gives its passers and its walk, and a way's gives its traffic" {
-  place = grown(1, 41)
+  place = town_of(loop_with_short_cut, years: 41)
   walks = model.walks(place.land, place.land.landing)
   paths = place.survey.commutes.filter_map(daily => daily?.path)
   expect place.register.count(:shop) > 0
@@ -140,7 +134,7 @@ test "a withdrawn bid's line has both amounts whole, and its bidder" {
 }
 
 test "a report gives the year that a building changed use or emptied, and an empty one has no bids" {
-  var place = grown(1, 0), changes = 0, emptied = 0
+  var place = town_of(loop_with_short_cut, years: 0), changes = 0, emptied = 0
   for age in 0..45 {
     if age == 40 { place.lay(at(5, 2), :removal) }
     before = copy place
@@ -163,8 +157,7 @@ test "a report gives the year that a building changed use or emptied, and an emp
 }
 
 test "a building's former use ends when it emptied, and not when it was taken again" {
-  var place = Town(1, land_of(["", "L##=######"]))
-  for _ in 0..20 { place.run_year() }
+  var place = town_of(["", "L##=######"], years: 20)
   place.lay(at(3, 1), :removal)
   for _ in 0..10 { place.run_year() }
   place.lay(at(3, 1), :bridge)

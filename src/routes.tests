@@ -1,6 +1,6 @@
 import ./sketch { at, land_of }
 
-fn from_landing(lines: [Str], mode: Mode = :foot) -> Routes {
+fn from_landing(lines: [Text], mode: Mode = :foot) -> Routes {
   map = land_of(lines)
   Routes(map, mode, map.landing)
 }
@@ -29,7 +29,7 @@ test "next door is reached by way of the street" {
 }
 
 test "a footpath is a short cut for people, and not for carts" {
-  lines = ["L-#", "#.#", "###"]
+  lines: List<Text> = ["L-#", "#.#", "###"]
   expect from_landing(lines).minutes(at(2, 0)) == 3
   expect from_landing(lines, :cart).minutes(at(2, 0)) == 6
 }
@@ -41,7 +41,7 @@ test "a longer road beats a slow footpath" {
 test "the path that's shown takes the time that's given" (marks: [u8; 36], mode: Mode, to: u8) {
   lines =
     marks.chunks(6).map(row => row.map(mark => ["#", "#", "-", "=", ".", "~"][mark % 6]).join(""))
-  map = land_of(lines.map(line => line[..]))
+  map = land_of(lines)
   found = Routes(map, mode, at(2, 2))
   goal = at(to % 6, to / 6 % 6)
   path = found.path_back(goal)

@@ -1,18 +1,29 @@
 // Helpers for tests, which draw a small land in the top left corner of the map.
 import random
 import ./grid { Cell }
+import ./appraisal { Market }
 import ./auction { Bid, Lot }
+import ./bidding
 import ./land { Ground, Land }
 import ./register { Register }
 import ./survey { Survey }
 import ./tenants { Kind, Profile, Use }
+import ./town { Town }
 
+// Counts from 0, as the rows and the marks of a sketch do.
 pub fn at(column: Int, row: Int) -> Cell {
   grid.cell_at(column, row) else panic("it's off the map")
 }
 
+pub fn every_cell() -> List<Cell> { List.filled_by(grid.cell_count, cell => Cell(cell)) }
+
+// Returns the plots whose tenants have one of these uses.
+pub fn plots_of(book: Register, wanted: [Use]) -> List<Cell> {
+  every_cell().filter(plot => wanted.any(use => book.has(plot, use)))
+}
+
 // L is the landing, ~ the river, # a road, = a bridge and - a footpath. The rest is fields.
-pub fn land_of(lines: [Str]) -> Land {
+pub fn land_of(lines: [Text]) -> Land {
   var grounds = [Ground.field; grid.cell_count], landing: Cell = 0
   for row, line in lines {
     for column, mark in line.bytes {
@@ -41,7 +52,7 @@ pub fn profile_of(use: Use) -> Profile {
 }
 
 // H is a home, S a shop and W a workshop. They arrive in reading order, and each pays £20.
-pub fn register_of(lines: [Str]) -> Register {
+pub fn register_of(lines: [Text]) -> Register {
   var book = Register()
   for row, line in lines {
     for column, mark in line.bytes {
@@ -64,7 +75,24 @@ pub fn move_in(edit book: Register, use: Use, plot: Cell) {
   book.settle(auction.sell(Lot { plot, bids: [bid] }) else panic("unsold"), 1800)
 }
 
-pub fn survey_of(lines: [Str]) -> Survey { Survey(land_of(lines), register_of(lines)) }
+pub fn survey_of(lines: [Text]) -> Survey { Survey(land_of(lines), register_of(lines)) }
+
+// A sketch as a round of bidding finds it. As in a real round, `found` doesn't follow `book`.
+pub data Scene { map: Land, book: Register, found: Survey }
+
+pub fn Scene.new(lines: [Text]) -> Scene {
+  Scene { map: land_of(lines), book: register_of(lines), found: survey_of(lines) }
+}
+
+// Trade is at its usual level.
+pub fn Scene.market(self) -> Market { bidding.market_of(@map, @book, @found, 0) }
+
+// Returns the town that grows in so many years on a sketch's land, which starts with no tenants.
+pub fn town_of(lines: [Text], years: Int, seed: Int = 1) -> Town {
+  var place = Town(seed, land_of(lines))
+  for _ in 0..years { place.run_year() }
+  place
+}
 
 // Returns a jumble of ways and tenants, eight cells square, with the landing on a street across it.
 pub fn jumbled(seed: Int) -> List<Text> {

@@ -1,5 +1,5 @@
 import ./model
-import ./sketch { Corner, at, jumbled, land_of, move_in, moved, register_of, survey_of }
+import ./sketch { Corner, at, jumbled, land_of, move_in, moved, plots_of, register_of, survey_of }
 
 test "a household takes the job that's nearest by road, and not the one just over the river" {
   found = survey_of(["L###H~W", "...#.~#", "...##=#"])
@@ -16,7 +16,7 @@ test "a job goes to the nearer household, and the other goes farther" {
 
 test "of two households as near to a job, the one that came to town earlier gets it" {
   // The shop's is the only job on this side of the gap.
-  lines = ["L.###", "...S"]
+  lines: List<Text> = ["L.###", "...S"]
   (early, late) = each((at(2, 1), at(4, 1)), (at(4, 1), at(2, 1)))
   var book = register_of(lines)
   for plot in [early, late] { move_in(edit book, :home, plot) }
@@ -25,7 +25,7 @@ test "of two households as near to a job, the one that came to town earlier gets
 }
 
 test "the going rent is of what the neighbors pay now, and a workshop counts as paying nothing" {
-  lines = ["L###", ".H.W", "..S"]
+  lines: List<Text> = ["L###", ".H.W", "..S"]
   var book = register_of(lines)
   book.set_rent(at(1, 1), 50)
   expect Survey(land_of(lines), book).surroundings[at(2, 1)].going_rent() == 25
@@ -73,13 +73,7 @@ test "people walk a footpath to a job, a shop or a neighbor, and carts don't tak
 
 fn jumble(seed: Int, corner: Corner) -> (Land, Register) {
   drawn = moved(jumbled(seed), corner)
-  (land_of(drawn.map(line => line[..])), register_of(drawn.map(line => line[..])))
-}
-
-fn plots_of(book: Register, uses_of: [Use]) -> List<Cell> {
-  List
-    .filled_by(cell_count, plot => Cell(plot))
-    .filter(plot => uses_of.any(use => book.has(plot, use)))
+  (land_of(drawn), register_of(drawn))
 }
 
 test "times and surroundings agree with a plain model" (seed: Int, corner: Corner) {

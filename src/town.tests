@@ -1,18 +1,12 @@
 import ./model
 import ./report
-import ./sketch { Corner, at, jumbled, land_of, moved, register_of }
+import ./sketch { Corner, at, jumbled, land_of, moved, plots_of, register_of, town_of }
 import ./tenants { Tenant }
 
-const street: [Str] = ["", "L###########"]
-
-fn grown(lines: [Str], years: Int) -> Town {
-  var place = Town(1, land_of(lines))
-  for _ in 0..years { place.run_year() }
-  place
-}
+const street: [Text] = ["", "L###########"]
 
 test "newcomers settle along a street, and nowhere else" {
-  place = grown(street, 5)
+  place = town_of(street, years: 5)
   expect place.register.count(:home) >= 8 and place.register.count(:workshop) >= 1
   for plot, tenancy in place.register.tenancies {
     expect tenancy is none or (grid.row_of(plot) <= 2 and grid.column_of(plot) <= 12)
@@ -20,7 +14,7 @@ test "newcomers settle along a street, and nowhere else" {
 }
 
 test "the far bank stays empty until there's a bridge" {
-  var place = grown([".~", "L~######", ".~"], 5)
+  var place = town_of([".~", "L~######", ".~"], years: 5)
   far_bank = [at(2, 0), at(3, 0), at(2, 2), at(3, 2)]
   expect far_bank.all(plot => place.register.tenant(plot) is none)
 
@@ -30,7 +24,7 @@ test "the far bank stays empty until there's a bridge" {
 }
 
 test "a household that a road turns out moves to a vacant plot" {
-  var place = grown(street, 1)
+  var place = town_of(street, years: 1)
   home =
     place.register.tenancies.find_where(held => held?.tenant().use() == :home) else panic("none")
   (family, before) = (place.register.tenant(home), place.population())
@@ -40,19 +34,18 @@ test "a household that a road turns out moves to a vacant plot" {
 }
 
 test "the same seed and the same ways give the same town" {
-  expect grown(street, 8).register.tenancies == grown(street, 8).register.tenancies
+  expect town_of(street, years: 8).register.tenancies
+    == town_of(street, years: 8).register.tenancies
 }
 
 test "as leases end, shops take over homes on the way to work" {
-  early = grown(street, 5)
-  late = grown(street, 30)
-  expect List
-    .filled_by(grid.cell_count, plot => plot)
-    .any(plot => early.register.has(plot, :home) and late.register.has(plot, :shop))
+  early = town_of(street, years: 5)
+  late = town_of(street, years: 30)
+  expect plots_of(early.register, [:home]).any(plot => late.register.has(plot, :shop))
 }
 
 test "a district empties out when its bridge is taken up" {
-  var place = grown(["", "L=##########"], 8)
+  var place = town_of(["", "L=##########"], years: 8)
   before = place.register.departures
   expect place.population() > 40
   place.lay(at(1, 1), :removal)
@@ -69,7 +62,7 @@ test "a district empties out when its bridge is taken up" {
 }
 
 // Returns a town that starts with the tenants of a sketch.
-fn settled(lines: [Str]) -> Town {
+fn settled(lines: [Text]) -> Town {
   (map, book) = (land_of(lines), register_of(lines))
   var place = Town(1, map)
   place.survey = Frozen.of(Survey(map, book))
@@ -88,7 +81,7 @@ test "a household that's cut off along with its workplace moves to be near an op
 }
 
 // The last two households are equally far from the landing, and the upper one gets its last job.
-const one_job_short: [Str] = ["L########H", ".HHHHHHHH."]
+const one_job_short: [Text] = ["L########H", ".HHHHHHHH."]
 
 test "a household with no job leaves the next year, though its lease still runs" {
   var place = settled(one_job_short)
@@ -108,7 +101,7 @@ test "a footpath's extra minute can cost a household that's turned out its job" 
 
 // The homes are far enough from the bridge that it doesn't bring any workshop next door to them.
 test "a new bridge shortens commutes at once, and raises rents the next year" {
-  var place = grown(["", "L########", "~~~~~~~~=", "#########", "#", "#", "#", "#"], 7)
+  var place = town_of(["", "L########", "~~~~~~~~=", "#########", "#", "#", "#", "#"], years: 7)
   homes = [at(1, 6), at(1, 7), at(0, 8)].filter(plot => place.register.has(plot, :home))
   var control = copy place
   place.lay(at(0, 2), :bridge)
@@ -121,7 +114,7 @@ test "a new bridge shortens commutes at once, and raises rents the next year" {
 }
 
 test "taking up a short cut lowers rents the next year, by what the longer walk costs" {
-  var place = grown(["", "L########", "~~~~~~~~=", "#########", "#", "#", "#", "#"], 7)
+  var place = town_of(["", "L########", "~~~~~~~~=", "#########", "#", "#", "#", "#"], years: 7)
   homes = [at(1, 6), at(1, 7), at(0, 8)].filter(plot => place.register.has(plot, :home))
   place.lay(at(0, 2), :bridge)
   place.run_year()
@@ -165,7 +158,7 @@ fn households(place: Town) -> Map<Size, Size> {
 test "whatever is laid, arrivals and departures are the households that came and went" (
   steps: [Step; 12],
 ) {
-  var place = grown(["...~", "L##=###", ".#.~.-", ".#.~.-"], 9)
+  var place = town_of(["...~", "L##=###", ".#.~.-", ".#.~.-"], years: 9)
   for step in steps {
     before = households(place)
     (arrivals, departures) = (place.register.arrivals, place.register.departures)
@@ -186,12 +179,10 @@ test "whatever is laid, arrivals and departures are the households that came and
 fn average(values: [Int]) -> Int { values.sum() / values.size }
 
 test "on a long street, workshops gather nearer the landing than homes, and shops where more pass" {
-  var place = Town(each(0..8), land_of(["", "L##############################"]))
-  for _ in 0..40 { place.run_year() }
-  plots = List.filled_by(grid.cell_count, plot => plot)
-  homes = plots.filter(plot => place.register.has(plot, :home))
-  shops = plots.filter(plot => place.register.has(plot, :shop))
-  workshops = plots.filter(plot => place.register.has(plot, :workshop))
+  place = town_of(["", "L##############################"], years: 40, seed: each(0..8))
+  homes = plots_of(place.register, [:home])
+  shops = plots_of(place.register, [:shop])
+  workshops = plots_of(place.register, [:workshop])
   expect average(workshops.map(grid.column_of)) < average(homes.map(grid.column_of))
   expect average(shops.map(plot => place.survey.custom[plot].passers))
     > average(homes.map(plot => place.survey.custom[plot].passers))
@@ -206,7 +197,7 @@ fn big_land() -> Land {
     lines.push("{side}{middle}{side}")
   }
 
-  land_of(lines.map(line => line[..]))
+  land_of(lines)
 }
 
 fn next_market(place: Town) -> Market {
@@ -222,7 +213,7 @@ fn next_bidding(place: Town) -> Register {
 fn next_seekers(place: Town) -> Map<Size, register.Seeker> { next_bidding(place).seekers }
 
 test "a household that's in town is never shut out of a plot that a new one can use" (seed: Int) {
-  var place = settled(jumbled(seed).map(line => line[..]))
+  var place = settled(jumbled(seed))
   for _ in 0..2 {
     market = next_market(place)
     bidders = bidding.list_bidders(market, next_bidding(place))
@@ -243,7 +234,7 @@ test "a household that's in town is never shut out of a plot that a new one can 
 test "however a town is cut up, each open job serves one bidder, and residents bid first" (
   seed: Int,
 ) {
-  var place = settled(jumbled(seed).map(line => line[..]))
+  var place = settled(jumbled(seed))
   for _ in 0..2 {
     market = next_market(place)
     prospects = bidding.list_bidders(market, next_bidding(place)).map(each => each.prospect)
@@ -263,10 +254,9 @@ test "however a town is cut up, each open job serves one bidder, and residents b
 }
 
 test "a household with no job says whether it has a route to any workplace" (seed: Int) {
-  place = settled(jumbled(seed).map(line => line[..]))
+  place = settled(jumbled(seed))
   book = place.register
-  for home in 0..cell_count {
-    if not book.has(home, :home) { continue }
+  for home in plots_of(book, [:home]) {
     has_route = model.can_walk_to_work(place.land, book, home)
     has_job = place.survey.commutes[home] is not none
     lines = report.summary(place, home).map(line => line.text)
@@ -338,8 +328,8 @@ test "another seed brings other newcomers" {
 test "the same ways grow the same town in any corner of the map" {
   lines: List<Text> = [".........", ".L######.", ".-.....#.", ".-.....#.", ".#######.", "........."]
   drawn = moved(lines, each(Corner.top_right, :bottom_left, :bottom_right))
-  var here = Town(1, land_of(lines.map(line => line[..])))
-  var there = Town(1, land_of(drawn.map(line => line[..])))
+  var here = Town(1, land_of(lines))
+  var there = Town(1, land_of(drawn))
   shift = there.land.landing - here.land.landing
   for age in 0..40 {
     if age == 20 {
@@ -450,14 +440,14 @@ fn pave_and_take_back(take place: Town, cells: [Cell]) -> Town {
 }
 
 test "taking strokes back brings home the tenants who moved, and those who left town" {
-  place = grown(street, 20)
+  place = town_of(street, years: 20)
   paved = pave_and_take_back(place, List.filled_by(12, column => at(column, 0)))
   expect paved.register.departures > place.register.departures
   expect paved.register.tenancies.any(held => not place.register.tenancies.has(held))
 }
 
 test "taking a stroke back puts up the empty building that it cleared" {
-  var place = grown(street, 8)
+  var place = town_of(street, years: 8)
   place.lay(at(1, 1), :removal)
   place.run_year()
   plot = place.buildings.find_where(shell => shell?.empty_since is not none) else panic("none")

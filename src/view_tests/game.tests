@@ -7,6 +7,7 @@ import ../grid { Cell }
 import ../land { Ground }
 import ../lenses { Reading }
 import ../sidebar
+import ../sketch { every_cell }
 import ../town { Town }
 import ../view
 
@@ -87,7 +88,7 @@ pub fn Game.twin_street(self, first: Int, last: Int) -> List<Ground> {
 
 // Returns all that the coloring measures.
 pub fn Game.readings(self) -> List<Reading> {
-  List.filled_by(grid.cell_count, cell => cell).filter_map(cell => @state.measure(cell))
+  every_cell().filter_map(cell => @state.measure(cell))
 }
 
 // Reading the screen

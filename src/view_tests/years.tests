@@ -1,6 +1,7 @@
 // The clock, and what the header, the legend and the news say of each year.
 import ../grid
 import ../model
+import ../sketch { every_cell }
 import ../tenants { Use }
 import ./game { Game, escape }
 
@@ -76,7 +77,7 @@ test "the legend and the news count what the town has, and what this year change
     before = copy game.town().buildings
     screen = game.press("n")
     (book, after) = (game.town().register, game.town().buildings)
-    plots = List.filled_by(grid.cell_count, plot => plot)
+    plots = every_cell()
     for use in Use.all {
       expect screen.contains(" {plots.count(plot => book.has(plot, use))} {use.name}")
     }
