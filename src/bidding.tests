@@ -1,5 +1,6 @@
-import ./sketch { Scene, at, profile_of, survey_of }
+import ./sketch { Scene, at, jumbled, profile_of, survey_of }
 import ./tenants { Profile }
+import ./town { next_bidding, next_market, settled }
 
 // Returns each plot that has bids, with their amounts.
 fn bids_in(scene: Scene) -> List<(Cell, List<Int>)> {
@@ -86,4 +87,45 @@ test "each open job brings one household's bids, measured from its own workplace
   for _ in 0..3 { _ = scene.book.invite(profile_of(:home)) }
   bidders = list_bidders(scene.market(), scene.book)
   expect bidders.map(bidder => bidder.prospect.work?.minutes(at(4, 0))) == [some(8), some(5), none]
+}
+
+test "a household that's in town is never shut out of a plot that a new one can use" (seed: Int) {
+  var place = settled(jumbled(seed))
+  for _ in 0..2 {
+    market = next_market(place)
+    bidders = list_bidders(market, next_bidding(place))
+    families = bidders.filter(each => each.tenant.use() is :home).map(each => each.prospect)
+    residents = families.filter(each => each.plot is not none)
+    newcomers = families.filter(each => each.plot is none)
+    for i in 0..81 {
+      plot = at(i % 9, i / 9)
+      if newcomers.any(each => market.appraise(each, plot) is not none) {
+        expect residents.all(each => market.appraise(each, plot) is not none)
+      }
+    }
+
+    place.run_year()
+  }
+}
+
+test "however a town is cut up, each open job serves one bidder, and residents bid first" (
+  seed: Int,
+) {
+  var place = settled(jumbled(seed))
+  for _ in 0..2 {
+    market = next_market(place)
+    prospects = list_bidders(market, next_bidding(place)).map(each => each.prospect)
+    expect prospects.map(each => each.plot is none).is_sorted()
+    for workplace in place.survey.workplaces {
+      new_hands = prospects.count(each => {
+        job = if each.plot is some(home) { place.survey.commutes[home]?.workplace } else { none }
+        each.work?.minutes(workplace.plot) == 0 and job != workplace.plot
+      })
+
+      expect new_hands
+        == if place.survey.is_joined(workplace.plot) { workplace.openings } else { 0 }
+    }
+
+    place.run_year()
+  }
 }

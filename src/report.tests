@@ -1,7 +1,12 @@
+import ./appraisal { Market }
+import ./bidding
 import ./land { Work }
 import ./model
-import ./sketch { at, land_of, profile_of, town_of }
+import ./register { Register }
+import ./sketch { at, jumbled, land_of, plots_of, profile_of, town_of }
+import ./survey { Survey }
 import ./tenants { Tenant, Use }
+import ./town { Step, next_bidding, next_market, settled }
 
 // The footpath is a short cut to the lower street, and the bridge takes carts the long way round.
 const loop_with_short_cut: [Text] = ["......", "L#####", "-~~~~=", "######", "-....."]
@@ -197,5 +202,88 @@ test "a report's former use is the last other one that a tenant had there, and e
     }
 
     place.lay(at(3, 1), if i % 2 == 0 { :removal } else { :bridge })
+  }
+}
+
+test "a household with no job says whether it has a route to any workplace" (seed: Int) {
+  place = settled(jumbled(seed))
+  book = place.register
+  for home in plots_of(book, [:home]) {
+    has_route = model.can_walk_to_work(place.land, book, home)
+    has_job = place.survey.commutes[home] is not none
+    lines = texts(summary(place, home))
+    expect lines.has("No job within reach") == not has_route
+    expect lines.has("All jobs within reach are taken") == (has_route and not has_job)
+  }
+}
+
+// A plain model of one round of bidding, which shares no code with auction.stet or report.stet.
+// Returns what each plot that's sold should say of its auction.
+fn expected_auctions(market: Market, book: Register, year: Int) -> Map<Cell, List<Text>> {
+  offers = bidding.collect_lots(market, book)
+    .flat_map(lot => lot.bids.map(bid => (lot.plot, bid)))
+    .sorted_by(((_, bid)) => -bid.amount)
+  var auctions = Map<Cell, List<Text>>(), paid = Map<Size, Int>()
+  for (plot, winner) in offers {
+    if auctions.has(plot) or paid.has(winner.bidder.id) { continue }
+    var lost = List<Text>(), withdrawn = List<Text>()
+    for (wanted, bid) in offers {
+      if wanted != plot or bid == winner { continue }
+      if paid.get(bid.bidder.id) is some(pounds) {
+        withdrawn.push("£{bid.amount} {bid.bidder.name()}, paid £{pounds}")
+      } else {
+        lost.push("lost £{bid.amount} {bid.bidder.name()}")
+      }
+    }
+
+    bids = offers.count(((wanted, _)) => wanted == plot)
+    title = if bids == 1 {
+      "Auction of {year}, unopposed"
+    } else {
+      "Auction of {year}, {bids} bids"
+    }
+
+    if not withdrawn.is_empty() { withdrawn.insert(0, "Withdrawn, having won elsewhere") }
+    auctions[plot] = [title, "won £{winner.amount} {winner.bidder.name()}"] + lost + withdrawn
+    paid[winner.bidder.id] = winner.amount
+  }
+
+  auctions
+}
+
+// Returns a plot's report from the auction's heading down, without the padding.
+fn reported_auction(place: Town, plot: Cell) -> List<Text>? {
+  lines = summary(place, plot).map(line => line.text.words().list().join(" "))
+  start = try lines.find_where(line => line.starts_with("Auction of"))
+  copy lines[start..]
+}
+
+test "whatever is laid, a tenant's report has each bid of its auction once, and never changes it" (
+  seed: u8,
+  steps: [Step; 12],
+) {
+  var place = Town(seed, land_of(["...~", "L##=###", ".#.~.-", ".#.~.-"]))
+  var expected = Map<Cell, List<Text>>()
+  for step in List.filled(9, Step.year) + steps {
+    sold = match step {
+      :lay(column, row, work) => {
+        (cell, before) = (at(column % 7, row % 4), copy place.register)
+        place.lay(cell, work) catch _ { continue }
+        if before.tenant(cell) is none { continue }
+        found = Survey(place.land, before)
+        market = bidding.market_of(place.land, before, found, place.trade())
+        var book = copy before
+        book.vacate(cell)
+        expected_auctions(market, book, place.year)
+      }
+      :year => expected_auctions(next_market(place), next_bidding(place), place.year + 1)
+    }
+
+    if step is :year { place.run_year() }
+    for plot, lines in sold { expected[plot] = lines }
+    for plot in 0..at(0, 5) {
+      has_tenant = place.register.tenant(plot) is not none
+      expect reported_auction(place, plot) == if has_tenant { some(expected[plot]) } else { none }
+    }
   }
 }

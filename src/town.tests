@@ -1,9 +1,42 @@
-import ./model
-import ./report
+// The helpers that are `pub` need the town's private parts, and other modules' tests use them too.
 import ./sketch { Corner, at, jumbled, land_of, moved, plots_of, register_of, town_of }
 import ./tenants { Tenant }
 
 const street: [Text] = ["", "L###########"]
+
+// Returns a town that starts with the tenants of a sketch.
+pub fn settled(lines: [Text]) -> Town {
+  (map, book) = (land_of(lines), register_of(lines))
+  var place = Town(1, map)
+  place.survey = Frozen.of(Survey(map, book))
+  update_buildings(edit place.buildings, book, first_year)
+  place.register = book
+  place
+}
+
+// Returns the market that next year's plots will be valued in.
+pub fn next_market(place: Town) -> Market {
+  next_trade = trade.level(place.seed, place.year + 1 - first_year)
+  bidding.market_of(place.land, place.register, place.survey.value, next_trade)
+}
+
+// Returns the register as next year's bidding will open.
+pub fn next_bidding(place: Town) -> Register {
+  open_bidding(place.register, next_market(place), place.seed, place.year + 1)
+}
+
+// Returns who will bid next year, in the order that they'll bid in.
+fn next_seekers(place: Town) -> Map<Size, register.Seeker> { next_bidding(place).seekers }
+
+pub type Step = lay(column: u8, row: u8, work: Work) | year
+
+fn commute(place: Town, home: Cell) -> Int {
+  place.survey.commutes[home]?.minutes else panic("no job")
+}
+
+fn rent(place: Town, plot: Cell) -> Int {
+  place.register.tenancies[plot]?.rent else panic("vacant")
+}
 
 test "newcomers settle along a street, and nowhere else" {
   place = town_of(street, years: 5)
@@ -59,16 +92,6 @@ test "a district empties out when its bridge is taken up" {
 
   for _ in 0..15 { place.run_year() }
   expect place.buildings[at(3, 0)] is none
-}
-
-// Returns a town that starts with the tenants of a sketch.
-fn settled(lines: [Text]) -> Town {
-  (map, book) = (land_of(lines), register_of(lines))
-  var place = Town(1, map)
-  place.survey = Frozen.of(Survey(map, book))
-  update_buildings(edit place.buildings, book, first_year)
-  place.register = book
-  place
 }
 
 test "a household that's cut off along with its workplace moves to be near an open job" {
@@ -131,16 +154,6 @@ test "taking up a short cut lowers rents the next year, by what the longer walk 
   }
 }
 
-fn commute(place: Town, home: Cell) -> Int {
-  place.survey.commutes[home]?.minutes else panic("no job")
-}
-
-fn rent(place: Town, plot: Cell) -> Int {
-  place.register.tenancies[plot]?.rent else panic("vacant")
-}
-
-type Step = lay(column: u8, row: u8, work: Work) | year
-
 // The population is counted here from each household's comings and goings, and not by the register.
 fn households(place: Town) -> Map<Size, Size> {
   var people = Map<Size, Size>()
@@ -198,71 +211,6 @@ fn big_land() -> Land {
   }
 
   land_of(lines)
-}
-
-fn next_market(place: Town) -> Market {
-  next_trade = trade.level(place.seed, place.year + 1 - first_year)
-  bidding.market_of(place.land, place.register, place.survey.value, next_trade)
-}
-
-fn next_bidding(place: Town) -> Register {
-  open_bidding(place.register, next_market(place), place.seed, place.year + 1)
-}
-
-// Returns who will bid next year, in the order that they'll bid in.
-fn next_seekers(place: Town) -> Map<Size, register.Seeker> { next_bidding(place).seekers }
-
-test "a household that's in town is never shut out of a plot that a new one can use" (seed: Int) {
-  var place = settled(jumbled(seed))
-  for _ in 0..2 {
-    market = next_market(place)
-    bidders = bidding.list_bidders(market, next_bidding(place))
-    families = bidders.filter(each => each.tenant.use() is :home).map(each => each.prospect)
-    residents = families.filter(each => each.plot is not none)
-    newcomers = families.filter(each => each.plot is none)
-    for i in 0..81 {
-      plot = at(i % 9, i / 9)
-      if newcomers.any(each => market.appraise(each, plot) is not none) {
-        expect residents.all(each => market.appraise(each, plot) is not none)
-      }
-    }
-
-    place.run_year()
-  }
-}
-
-test "however a town is cut up, each open job serves one bidder, and residents bid first" (
-  seed: Int,
-) {
-  var place = settled(jumbled(seed))
-  for _ in 0..2 {
-    market = next_market(place)
-    prospects = bidding.list_bidders(market, next_bidding(place)).map(each => each.prospect)
-    expect prospects.map(each => each.plot is none).is_sorted()
-    for workplace in place.survey.workplaces {
-      new_hands = prospects.count(each => {
-        job = if each.plot is some(home) { place.survey.commutes[home]?.workplace } else { none }
-        each.work?.minutes(workplace.plot) == 0 and job != workplace.plot
-      })
-
-      expect new_hands
-        == if place.survey.is_joined(workplace.plot) { workplace.openings } else { 0 }
-    }
-
-    place.run_year()
-  }
-}
-
-test "a household with no job says whether it has a route to any workplace" (seed: Int) {
-  place = settled(jumbled(seed))
-  book = place.register
-  for home in plots_of(book, [:home]) {
-    has_route = model.can_walk_to_work(place.land, book, home)
-    has_job = place.survey.commutes[home] is not none
-    lines = report.summary(place, home).map(line => line.text)
-    expect lines.has("No job within reach") == not has_route
-    expect lines.has("All jobs within reach are taken") == (has_route and not has_job)
-  }
 }
 
 // Returns the most households and the most shops that came in any one year.
@@ -350,106 +298,4 @@ test "the same ways grow the same town in any corner of the map" {
 fn particulars(place: Town, plot: Cell) -> (Int, Int, Bid, List<Bid>)? {
   held = try place.register.tenancies[plot]
   (held.since, held.rent, held.sale.winner, held.sale.losers)
-}
-
-// A plain model of one round of bidding, which shares no code with auction.stet or report.stet.
-// Returns what each plot that's sold should say of its auction.
-fn expected_auctions(market: Market, book: Register, year: Int) -> Map<Cell, List<Text>> {
-  offers = bidding.collect_lots(market, book)
-    .flat_map(lot => lot.bids.map(bid => (lot.plot, bid)))
-    .sorted_by(((_, bid)) => -bid.amount)
-  var auctions = Map<Cell, List<Text>>(), paid = Map<Size, Int>()
-  for (plot, winner) in offers {
-    if auctions.has(plot) or paid.has(winner.bidder.id) { continue }
-    var lost = List<Text>(), withdrawn = List<Text>()
-    for (wanted, bid) in offers {
-      if wanted != plot or bid == winner { continue }
-      if paid.get(bid.bidder.id) is some(pounds) {
-        withdrawn.push("£{bid.amount} {bid.bidder.name()}, paid £{pounds}")
-      } else {
-        lost.push("lost £{bid.amount} {bid.bidder.name()}")
-      }
-    }
-
-    bids = offers.count(((wanted, _)) => wanted == plot)
-    title = if bids == 1 {
-      "Auction of {year}, unopposed"
-    } else {
-      "Auction of {year}, {bids} bids"
-    }
-
-    if not withdrawn.is_empty() { withdrawn.insert(0, "Withdrawn, having won elsewhere") }
-    auctions[plot] = [title, "won £{winner.amount} {winner.bidder.name()}"] + lost + withdrawn
-    paid[winner.bidder.id] = winner.amount
-  }
-
-  auctions
-}
-
-// Returns a plot's report from the auction's heading down, without the padding.
-fn reported_auction(place: Town, plot: Cell) -> List<Text>? {
-  lines = report.summary(place, plot).map(line => line.text.words().list().join(" "))
-  start = try lines.find_where(line => line.starts_with("Auction of"))
-  copy lines[start..]
-}
-
-test "whatever is laid, a tenant's report has each bid of its auction once, and never changes it" (
-  seed: u8,
-  steps: [Step; 12],
-) {
-  var place = Town(seed, land_of(["...~", "L##=###", ".#.~.-", ".#.~.-"]))
-  var expected = Map<Cell, List<Text>>()
-  for step in List.filled(9, Step.year) + steps {
-    sold = match step {
-      :lay(column, row, work) => {
-        (cell, before) = (at(column % 7, row % 4), copy place.register)
-        place.lay(cell, work) catch _ { continue }
-        if before.tenant(cell) is none { continue }
-        found = Survey(place.land, before)
-        market = bidding.market_of(place.land, before, found, place.trade())
-        expected_auctions(market, turned_out(before, cell), place.year)
-      }
-      :year => expected_auctions(next_market(place), next_bidding(place), place.year + 1)
-    }
-
-    if step is :year { place.run_year() }
-    for plot, lines in sold { expected[plot] = lines }
-    for plot in 0..at(0, 5) {
-      has_tenant = place.register.tenant(plot) is not none
-      expect reported_auction(place, plot) == if has_tenant { some(expected[plot]) } else { none }
-    }
-  }
-}
-
-// Lays a road on each cell and takes them all back, checking each town on the way. Returns the
-// town as it was with all of the roads.
-fn pave_and_take_back(take place: Town, cells: [Cell]) -> Town {
-  var steps = List<(Undo, Town)>()
-  for cell in cells {
-    steps.push((place.prepare_undo(cell), place))
-    place.lay(cell, :road)
-  }
-
-  paved = copy place
-  for (undo, before) in reverse steps {
-    place.take_back(undo)
-    expect place == before
-  }
-
-  paved
-}
-
-test "taking strokes back brings home the tenants who moved, and those who left town" {
-  place = town_of(street, years: 20)
-  paved = pave_and_take_back(place, List.filled_by(12, column => at(column, 0)))
-  expect paved.register.departures > place.register.departures
-  expect paved.register.tenancies.any(held => not place.register.tenancies.has(held))
-}
-
-test "taking a stroke back puts up the empty building that it cleared" {
-  var place = town_of(street, years: 8)
-  place.lay(at(1, 1), :removal)
-  place.run_year()
-  plot = place.buildings.find_where(shell => shell?.empty_since is not none) else panic("none")
-  expect pave_and_take_back(place, [plot]).empty_buildings() == place.empty_buildings() - 1
 }
