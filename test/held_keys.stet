@@ -4,8 +4,8 @@ import ./player { Game }
 
 // It's then 2100, with works in every fifth year.
 fn grow_town(edit game: Game) {
-  street = "r{"l".repeat(39)}b{"h".repeat(39)}rjjj"
-  game.press("HHHHKKK{street.repeat(8)}LLrKKKKKrLLLLrJJJJJrLLJJ?", "You lay the ways")
+  game.cover_valley_in_streets()
+  game.press("LLJJ?", "You lay the ways")
   game.type_keys("?")
   for decade in 1..=30 {
     game.press("rrnnnnnxxnnnnn", " {1800 + 10 * decade}  paused")

@@ -54,6 +54,18 @@ pub fn Game.press(edit self, keys: Str, expected: Str) {
   @wait_for(expected)
 }
 
+// Every third row is a street, laid eastward and bridged on the way back. Two roads join them.
+pub fn Game.cover_valley_in_streets(edit self) {
+  @press("HHHHKKK", "No route")
+  for _ in 0..8 {
+    @press("r{"l".repeat(39)}b{"h".repeat(39)}r", "Press Space")
+    @press("jjj?", "You lay the ways")
+    @press("?", "Field")
+  }
+
+  @press("LLrKKKKKrLLLLrJJJJJr", "min on foot from the landing")
+}
+
 // Repeats a key 30 times a second, after the pause that a keyboard leaves before the first repeat.
 pub fn Game.hold(edit self, key: Str, presses: Int) {
   for done in 0..presses {

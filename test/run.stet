@@ -4,15 +4,7 @@
 import ./player { Game }
 
 fn play(edit game: Game) {
-  // Every third row is a street, laid eastward and bridged on the way back. Two roads join them.
-  game.press("HHHHKKK", "No route")
-  for _ in 0..8 {
-    game.press("r{"l".repeat(39)}b{"h".repeat(39)}r", "Press Space")
-    game.press("jjj?", "You lay the ways")
-    game.press("?", "Field")
-  }
-
-  game.press("LLrKKKKKrLLLLrJJJJJr", "min on foot from the landing")
+  game.cover_valley_in_streets()
   for decade in 1..=30 {
     game.press("d", " {1800 + 10 * decade}  paused")
 
