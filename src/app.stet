@@ -50,7 +50,7 @@ pub type App {
   claim (@chosen is none) == (@twin is none)
 
   // Each of this year's strokes can be taken back, as far as the twin from before the first.
-  claim history.are_before(@events, @town.year + 1)
+  claim history.are_strokes_before(@events, @town.year + 1)
   claim history.are_undoable(@town.seed, @events, @town.year, @undos)
   claim if not @undos.is_empty() {
     is_twin(@earlier_twin, @town.seed, history.before_strokes(@events, @undos.size))
@@ -90,12 +90,13 @@ pub type App {
 
 // Her town is the one that all of the events grow, and the twin lacks just the works that it names.
 spec fn are_grown(hers: Town, twin: Box<Twin>?, events: [Event]) -> Bool {
-  identical(some(hers), history.grown(hers.seed, events)) and is_twin(twin, hers.seed, events)
+  identical(some(hers), history.her_town_after(hers.seed, events))
+    and is_twin(twin, hers.seed, events)
 }
 
 spec fn is_twin(twin: Box<Twin>?, seed: Int, events: [Event]) -> Bool {
   if twin is some(other) {
-    identical(some(other.town), history.grown_twin(seed, events, other.works_year))
+    identical(some(other.town), history.twin_after(seed, events, other.works_year))
   }
 }
 
@@ -178,13 +179,13 @@ fn App.lay_here(edit self) {
   @town.lay(@cursor, work) catch refusal {
     if refusal is not :no_change { panic("any other refusal is an obstacle") }
     @events.push(:pass(year, @cursor, work))
-    proof history.keeps_past(@town.seed, @events, @chosen else year)
+    proof history.keeps_twins_past(@town.seed, @events, @chosen else year)
     if not is_first and edit @twin is some(twin) { twin.lay(year, @cursor, work) }
     return
   }
 
   @events.push(:stroke(year, @cursor, work))
-  proof history.keeps_past(@town.seed, @events, year)
+  proof history.keeps_twins_past(@town.seed, @events, year)
   @undos.push(before.prepare_undo(@cursor))
   @chosen = year
   if is_first {
@@ -318,12 +319,12 @@ pub fn App.run_years(edit self, count: Size) {
   for done in 0..count {
     invariant @events == old @events + List.filled(done, Event.new_year)
     invariant are_grown(@town, @twin, @events)
-    invariant history.are_before(@events, @town.year + 1)
+    invariant history.are_strokes_before(@events, @town.year + 1)
 
     @town.run_year()
     if edit @twin is some(twin) { twin.town.run_year() }
     @events.push(:new_year)
-    proof history.keeps_past(@town.seed, @events, @twin?.works_year else @town.year)
+    proof history.keeps_twins_past(@town.seed, @events, @twin?.works_year else @town.year)
     @undos.clear()
     @earlier_twin = none
   }
