@@ -1,6 +1,6 @@
 // Plays drawn games, and compares both towns with a plain model that's written from NOTES.md.
 import random
-import ./land { Ground }
+import ./land { Ground, Land }
 import ./model
 
 type Action = walk(Direction) | pen(Work) | enter | year | step(Toward) | pause | switch | undo
@@ -8,7 +8,7 @@ type Action = walk(Direction) | pen(Work) | enter | year | step(Toward) | pause 
 // Games stay near the landing, so that one year's works often cross another's.
 fn App.act(edit self, action: Action) {
   match action {
-    :walk(direction) => if is_near(@town.land.landing, grid.neighbor(@cursor, direction)) {
+    :walk(direction) => if is_near(@timeline.town.land.landing, grid.neighbor(@cursor, direction)) {
       @move(direction, 1)
     }
     :pen(work) => @toggle_pen(work)
@@ -82,11 +82,11 @@ fn stroke_between(before: Town, after: Town) -> Mark? {
 fn pass_made(action: Action, was_at: Cell, after: App) -> Mark? {
   work = try after.pen
   has_arrived = action is :pen(_) or after.cursor != was_at
-  if not has_arrived or not needs_no_change(work, after.town.land.grounds[after.cursor]) {
+  if not has_arrived or not needs_no_change(work, after.timeline.town.land.grounds[after.cursor]) {
     return none
   }
 
-  Mark { year: after.town.year, cell: after.cursor, work }
+  Mark { year: after.timeline.town.year, cell: after.cursor, work }
 }
 
 table needs_no_change(work: Work, ground: Ground) -> Bool {
@@ -121,40 +121,41 @@ test "whatever she does, her town has every stroke, and the twin all that she dr
   // Her town, the chosen works and the marks, before each stroke of this year.
   var past = List<(Town, Int?, List<Mark>)>()
   for action in drawn_game(seed) {
-    (before, was_at, twin_was) = (copy state.town, state.cursor, state.twin?.works_year)
+    (before, was_at, twin_was) =
+      (copy state.timeline.town, state.cursor, state.timeline.twin?.works_year)
     is_looking =
       action is :step(_) | :pause | :switch or (state.is_twin_shown and action is not :year)
     undone = if action is :undo and not is_looking { past.pop() } else { none }
     state.act(action)
-    if is_looking or (action is :undo and undone is none) { expect state.town == before }
+    if is_looking or (action is :undo and undone is none) { expect state.timeline.town == before }
     if action is :step(toward) and chosen is some(year) { chosen = stepped(strokes, year, toward) }
     if undone is some((earlier_town, earlier_choice, earlier_marks)) {
-      expect state.town == earlier_town and strokes.pop()?.cell == state.cursor
+      expect state.timeline.town == earlier_town and strokes.pop()?.cell == state.cursor
       chosen = if past.is_empty() { earlier_choice } else { before.year }
       marks = earlier_marks
-    } else if stroke_between(before, state.town) is some(stroke) {
+    } else if stroke_between(before, state.timeline.town) is some(stroke) {
       past.push((before, chosen, marks))
       strokes.push(stroke)
       marks.push(stroke)
       chosen = stroke.year
     } else if pass_made(action, was_at, state) is some(pass) {
-      expect state.town == before
+      expect state.timeline.town == before
       marks.push(pass)
     }
 
     if action is :year { past.clear() }
-    expect state.chosen == chosen
-    if action is :pause or state.town.land != before.land {
-      expect state.twin?.works_year == chosen
+    expect state.timeline.chosen == chosen
+    if action is :pause or state.timeline.town.land != before.land {
+      expect state.timeline.twin?.works_year == chosen
     }
 
-    if state.twin?.works_year != twin_was or action is :year or undone is not none {
+    if state.timeline.twin?.works_year != twin_was or action is :year or undone is not none {
       check_twin(state, strokes, marks)
     }
   }
 
   check_twin(state, strokes, marks)
-  expect state.town == town_from_marks(seed, strokes, state.town.year)
+  expect state.timeline.town == town_from_marks(seed, strokes, state.timeline.town.year)
 }
 
 fn stepped(strokes: [Mark], chosen: Int, toward: Toward) -> Int {
@@ -164,23 +165,23 @@ fn stepped(strokes: [Mark], chosen: Int, toward: Toward) -> Int {
 }
 
 fn check_twin(state: App, strokes: [Mark], marks: [Mark]) {
-  twin = state.twin else return
+  twin = state.timeline.twin else return
   others = marks.filter(
     mark => mark.year != twin.works_year and strokes.any(stroke => stroke.year == mark.year)
   )
-  expect twin.town == town_from_marks(state.town.seed, others, state.town.year)
+  expect twin.town == town_from_marks(state.timeline.town.seed, others, state.timeline.town.year)
 }
 
 test "the minutes saved are the model's, whichever works are chosen and town is shown" (seed: u16) {
   var state = App.new(seed)
   for action in drawn_game(seed) { state.act(action) }
   state.lens = :minutes_saved
-  hers = model.walks(state.town.land, state.town.land.landing)
+  hers = model.walks(state.timeline.town.land, state.timeline.town.land.landing)
   for toward in [Toward.later, :earlier, :earlier, :earlier] {
     state.step_works(toward)
     state.grow_twin()
     state.switch_towns()
-    twin = state.twin else return
+    twin = state.timeline.twin else return
     without = model.walks(twin.town.land, twin.town.land.landing)
     for cell in 0..grid.cell_count {
       expect match state.measure(cell) {

@@ -41,8 +41,8 @@ const comparison_note = """
   """
 
 fn what_works_did(edit state: App) {
-  twin = state.twin else panic("this dialog opens only if there are works")
-  (year, rows) = (twin.works_year, comparison.rows(state.town, twin.town))
+  twin = state.timeline.twin else panic("this dialog opens only if there are works")
+  (year, rows) = (twin.works_year, comparison.rows(state.timeline.town, twin.town))
   ui.dialog("comparison", "What the works of {year} did", width: :fixed(52), () => {
     heading = Row { label: "", hers: "With", twin: "Without", difference: "Difference" }
     ui.label(in_columns(heading), style: Style { bold: true })
@@ -88,7 +88,7 @@ fn help(edit state: App) {
   ui.dialog("help", "A Town That Builds Itself", width: :fixed(80), () => {
     ui.text(help_text)
     ui.label("The cursor's column and row are at the top right.", style: muted)
-    ui.label("This valley's seed is {state.town.seed}.  Esc closes this.", style: muted)
+    ui.label("This valley's seed is {state.timeline.town.seed}.  Esc closes this.", style: muted)
     close_on_key(edit state, '?')
   })
 }

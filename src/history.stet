@@ -18,10 +18,6 @@ pub fn stroke_years(events: [Event]) -> List<Int> {
   events.filter_map(event => if event is :stroke(year, _, _) { year } else { none })
 }
 
-pub fn has_works(events: [Event], year: Int) -> Bool {
-  events.any(event => event is :stroke(made, _, _) and made == year)
-}
-
 pub fn latest_stroke(events: [Event]) -> Size? {
   events.find_last_where(event => event is :stroke(_, _, _))
 }

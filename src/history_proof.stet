@@ -1,6 +1,10 @@
 // Which towns a list of events grows, and what it takes for this year's strokes to be undone.
 part of history
 
+pub spec fn has_works(events: [Event], year: Int) -> Bool {
+  any event in events { event is :stroke(made, _, _) and made == year }
+}
+
 // Her town, as these events grow it from a seed. It's none only if growing it would panic, or if
 // one of the passes would have changed it.
 pub spec fn her_town_after(seed: Int, events: [Event]) -> Town? {
@@ -56,9 +60,7 @@ fn after_pen(take place: Town, cell: Cell, work: Work) -> Town? {
 // The events end with all of the strokes of `year`, and the passes among and after them. Each
 // stroke has an undo that leads back to the town of the events before it.
 pub spec fn are_undoable(seed: Int, events: [Event], year: Int, undos: [Undo]) -> Bool {
-  claim if result {
-    (any event in events { event is :stroke(made, _, _) and made == year }) == not undos.is_empty()
-  }
+  claim if result { has_works(events, year) == not undos.is_empty() }
 
   undo = undos.last() else return are_strokes_before(events, year)
   last = events.last() else return false

@@ -70,6 +70,12 @@ pub fn Land.lay(edit self, cell: Cell, work: Work) {
   @grounds[cell] = after_work(@grounds[cell], work)
 }
 
+// Returns whether a pen would only pass over a cell.
+pub fn Land.needs_no_change(self, cell: Cell, work: Work) -> Bool {
+  _ = after_work(@grounds[cell], work) catch refusal { return refusal is :no_change }
+  false
+}
+
 // Gives a cell back the ground that it had before `lay`.
 pub fn Land.restore(edit self, cell: Cell, ground: Ground) {
   require cell != @landing

@@ -41,6 +41,11 @@ table colors(ramp: Ramp) -> [(u8, u8, u8); 6] {
   :patina        => [(245, 245, 235), (235, 215, 160), (215, 170, 100), (180, 120, 65), (135, 80, 50), (90, 50, 45)]
 }
 
+// The colorings go round, by way of none, which colors the map by use.
+pub fn next(lens: Lens?) -> Lens? {
+  Lens.all.get(if lens is some(now) { Int(now) + 1 } else { 0 })
+}
+
 // Returns none where there's nothing to measure.
 pub fn Lens.measure(self, shown: Town, hers: Town, twin: Box<Twin>?, cell: Cell) -> Reading? {
   value: Int? = match self {

@@ -77,7 +77,7 @@ fn route_from(place: Town, plot: Cell) -> List<Cell> {
 }
 
 test "a way is drawn in a warning color until it's joined to the landing" {
-  var place = Town(1, App.new(1).town.land)
+  var place = Town(1, App.new(1).timeline.town.land)
   far = place.land.landing - 2
   place.lay(far, :road)
   expect plain_tile(place, far) == tiles.cut_off(tiles.ground_tile(place.land, far))

@@ -16,7 +16,7 @@ fn played() -> App {
   state.move(:east, 2)
   state.toggle_pen(:removal)
   state.run_years(1)
-  state.point_at(state.town.land.landing + grid.columns)
+  state.point_at(state.timeline.town.land.landing + grid.columns)
   state.toggle_pen(:removal)
   state.toggle_pen(:footpath)
   state.lift_pen()
@@ -53,7 +53,7 @@ test "a lens draws each cell's own number, and none where there's nothing to mea
   for lens in [Lens.rent, :commute, :age, :traffic] {
     state.lens = lens
     shown = drawn(state).map(each => each.text.trim().to_int())
-    expect shown == every_cell().map(cell => plain_measure(state.town, lens, cell))
+    expect shown == every_cell().map(cell => plain_measure(state.timeline.town, lens, cell))
   }
 }
 
@@ -61,10 +61,10 @@ test "each building is drawn with its use and its height, or as empty" {
   state = played()
   shown = drawn(state)
   expect shown.any(each => each.text == "░░")
-  for plot, building in state.town.buildings {
+  for plot, building in state.timeline.town.buildings {
     standing = building else continue
     bar = ["▂", "▄", "▆"][standing.stories - 1]
-    expect shown[plot].text == match state.town.register.tenant(plot)?.use() {
+    expect shown[plot].text == match state.timeline.town.register.tenant(plot)?.use() {
       some(:home) => "⌂{bar}"
       some(:shop) => "£{bar}"
       some(:workshop) => "¤{bar}"
@@ -82,7 +82,7 @@ fn App.point_at(edit self, cell: Cell) {
 
 test "the route that's drawn is a household's quickest to work, or a cart's to the landing" {
   var state = played(), detours = 0
-  place = copy state.town
+  place = copy state.timeline.town
   for plot, tenancy in place.register.tenancies {
     use = tenancy?.tenant().use() else continue
     state.point_at(plot)
@@ -110,7 +110,7 @@ test "the route that's drawn is a household's quickest to work, or a cart's to t
 }
 
 test "a road that only a footpath leads to isn't drawn as cut off" {
-  var place = Town(1, App.new(1).town.land)
+  var place = Town(1, App.new(1).timeline.town.land)
   far = place.land.landing - 2
   place.lay(far, :road)
   place.lay(far + 1, :footpath)

@@ -53,7 +53,12 @@ fn position(cell: Cell) -> Text { "{grid.column_of(cell) + 1},{grid.row_of(cell)
 pub fn legend(state: App) {
   var runs = List<Run>()
   if state.lens is some(lens) {
-    year = if lens.compares and state.twin is some(twin) { " of {twin.works_year}" } else { "" }
+    year = if lens.compares and state.timeline.twin is some(twin) {
+      " of {twin.works_year}"
+    } else {
+      ""
+    }
+
     runs.push(Run { text: "{lens.title}{year} ", style: Style { bold: true } })
     runs.append(lens.legend().map(run_of))
     if state.measure(state.cursor) is some(reading) {
@@ -88,7 +93,7 @@ fn run_of(shown: Tile) -> Run { Run { text: shown.text, style: shown.style } }
 // The twin has no use for the pens, so its banner takes their place.
 pub fn key_line(state: App) {
   var runs = List<Run>()
-  if state.is_twin_shown and state.twin is some(twin) {
+  if state.is_twin_shown and state.timeline.twin is some(twin) {
     style = Style { color: :magenta, bold: true, reverse: true }
     runs.push(Run { text: " Without the works of {twin.works_year} ", style })
   }
@@ -106,7 +111,7 @@ pub fn key_line(state: App) {
 // brought.
 pub fn hint(state: App) -> Text {
   is_twin_in_sight = state.is_twin_shown or state.lens?.compares == true
-  if is_twin_in_sight and state.is_twin_behind() and state.chosen is some(year) {
+  if is_twin_in_sight and state.timeline.is_twin_behind() and state.timeline.chosen is some(year) {
     return "Growing the twin for {year}…"
   }
 
@@ -137,7 +142,7 @@ pub fn hint(state: App) -> Text {
     return "Press r, and lay a road from the landing with the arrow keys."
   }
 
-  if state.town.year == town.first_year { return "Press Space to let the years run." }
+  if state.timeline.town.year == town.first_year { return "Press Space to let the years run." }
   news(state.shown_town())
 }
 

@@ -57,7 +57,7 @@ fn clear_old_notice(edit state: App) {
 
   if state.notice is not none
       and state.is_running
-      and not state.is_twin_behind()
+      and not state.timeline.is_twin_behind()
       and ui.after("notice {state.keys_pressed}", 3s) {
     state.notice = none
   }
@@ -71,7 +71,7 @@ fn grow_twin_after_run(edit state: App) {
     false
   })
 
-  if state.is_twin_behind() and ui.after("twin {state.keys_pressed}", end_of_run) {
+  if state.timeline.is_twin_behind() and ui.after("twin {state.keys_pressed}", end_of_run) {
     state.grow_twin()
   }
 }
@@ -133,7 +133,7 @@ fn time_keys(edit state: App) {
 }
 
 fn lens_keys(edit state: App) {
-  if ui.is_pressed(:char('c')) { state.next_lens() }
+  if ui.is_pressed(:char('c')) { state.lens = lenses.next(state.lens) }
   if ui.is_pressed(:char('1')) { state.lens = none }
   for at, lens in Lens.all {
     if ui.is_pressed(:char(Char(u8('2' + at)))) { state.lens = lens }

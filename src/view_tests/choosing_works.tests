@@ -54,7 +54,7 @@ test "neither the years nor Ctrl-C wait for a twin in the middle of a run" {
     game.wait(50ms)
   }
 
-  expect game.press("\x03").contains(" 1806 ") and game.state.twin?.works_year == 1804
+  expect game.press("\x03").contains(" 1806 ") and game.state.timeline.twin?.works_year == 1804
 }
 
 test "a choice's notice has its three seconds once the twin has grown" {
@@ -76,7 +76,7 @@ test "however quickly keys follow [ and ], they do what they would after a wait"
     key = keys[choice % keys.size]
     slow.press("{key}")
     (screen, settled) = (quick.press("{key}"), slow.wait(1s))
-    expect quick.state.chosen == slow.state.twin?.works_year
+    expect quick.state.timeline.chosen == slow.state.timeline.twin?.works_year
     if key is '[' | ']' {
       expect without_hint(screen) == without_hint(before)
     } else {
@@ -87,5 +87,5 @@ test "however quickly keys follow [ and ], they do what they would after a wait"
     expect without_hint(before) == without_hint(screen) or before == settled
   }
 
-  expect quick.wait(1s) == slow.wait(1s) and quick.state.twin == slow.state.twin
+  expect quick.wait(1s) == slow.wait(1s) and quick.state.timeline.twin == slow.state.timeline.twin
 }

@@ -64,10 +64,10 @@ pub fn Game.go_to(edit self, cell: Cell) -> ignorable Text {
 
 // Looking at the towns
 
-pub fn Game.town(self) -> read Town { @state.town }
+pub fn Game.town(self) -> read Town { @state.timeline.town }
 
 pub fn Game.twin_town(self) -> read Town {
-  if @state.twin is some(twin) { twin.town } else { panic("there are no works") }
+  if @state.timeline.twin is some(twin) { twin.town } else { panic("there are no works") }
 }
 
 pub fn Game.ground_at(self, column: Int, row: Int) -> Ground {

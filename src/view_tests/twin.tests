@@ -80,9 +80,9 @@ test "in the twin, a later stroke follows the rules for the twin's ground and tu
 test "in the twin, a pen key only says how to return, and doesn't stop the clock" {
   var game = Game((80, 24))
   game.press("{two_works}t ")
-  before = copy game.state
+  before = copy game.state.timeline
   expect game.press(each("r", "b", "f", "x")).contains("Press t to return to your town.")
   expect not game.press("hjj").contains("Press t")
-  expect game.town() == before.town and game.state.twin == before.twin
+  expect game.town() == before.town and game.state.timeline.twin == before.twin
   expect game.state.is_running
 }
