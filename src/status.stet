@@ -1,7 +1,7 @@
 // The lines above and below the map.
 import extra/term_ui as ui
 import extra/tui { Run, Style }
-import ./app { App }
+import ./app { App, Notice }
 import ./grid { Cell }
 import ./land { Work }
 import ./lenses { Mark }
@@ -107,43 +107,61 @@ pub fn key_line(state: App) {
   ui.styled_text(runs, wraps: false)
 }
 
-// Answers the last key, or says what the pen is doing, what to try next or what the year has
-// brought.
+// There's room for one hint, so the more fleeting outranks the more lasting.
 pub fn hint(state: App) -> Text {
+  // It's over in a moment, and until then the screen shows other works than a notice would name.
+  if wait_for_twin(state) is some(text) { return text }
+
+  // The next key clears it, and nothing else answers the last one.
+  if state.notice is some(notice) { return notice_text(notice) }
+
+  // It lasts until the pen is lifted, and she has no need of advice or news while she draws.
+  if pen_hint(state) is some(text) { return text }
+
+  // There's little news until she has a way and has run a year.
+  first_step(state) else news(state.shown_town())
+}
+
+// She's told only if the screen shows the twin, or colors her town by it.
+fn wait_for_twin(state: App) -> Text? {
   is_twin_in_sight = state.is_twin_shown or state.lens?.compares == true
-  if is_twin_in_sight and state.timeline.is_twin_behind() and state.timeline.chosen is some(year) {
-    return "Growing the twin for {year}…"
-  }
+  if not is_twin_in_sight or not state.timeline.is_twin_behind() { return none }
+  "Growing the twin for {try state.timeline.chosen}…"
+}
 
-  if state.notice is some(notice) {
-    return match notice {
-      :no_works => "No works to compare yet."
-      :not_her_town => "Press t to return to your town."
-      :chosen(year) => "The works of {year} are chosen. Press t to see the town without them."
-      :taken_back(cell) => "Took back the stroke at {position(cell)}."
-      :no_strokes => "Nothing to take back this year."
-    }
+fn notice_text(notice: Notice) -> Text {
+  match notice {
+    :no_works => "No works to compare yet."
+    :not_her_town => "Press t to return to your town."
+    :chosen(year) => "The works of {year} are chosen. Press t to see the town without them."
+    :taken_back(cell) => "Took back the stroke at {position(cell)}."
+    :no_strokes => "Nothing to take back this year."
   }
+}
 
-  if state.obstacle() is some(obstacle) {
-    return match obstacle {
-      :occupied(tenant) =>
-        "{tenant.name()} is in the way. Enter turns them out and clears the plot."
-      :refused(:needs_bridge) => "Press b to bridge the river."
-      :refused(_) => "A bridge has to stand in the river."
-    }
+// Says what has stopped the pen, or else how to use it.
+fn pen_hint(state: App) -> Text? {
+  work = try state.pen
+  match state.obstacle() {
+    some(:occupied(tenant)) =>
+      "{tenant.name()} is in the way. Enter turns them out and clears the plot."
+    some(:refused(:needs_bridge)) => "Press b to bridge the river."
+    some(:refused(_)) => "A bridge has to stand in the river."
+    none => "Move to {verb(work)}. Esc lifts the pen. Undo with u."
   }
+}
 
-  if state.pen is some(work) {
-    return "Move to {verb(work)}. Esc lifts the pen. Undo with u."
-  }
-
+// A road comes before the years, but she can't lay one in the twin.
+fn first_step(state: App) -> Text? {
   if not state.is_twin_shown and not state.has_laid_ways() {
     return "Press r, and lay a road from the landing with the arrow keys."
   }
 
-  if state.timeline.town.year == town.first_year { return "Press Space to let the years run." }
-  news(state.shown_town())
+  if state.timeline.town.year == town.first_year {
+    "Press Space to let the years run."
+  } else {
+    none
+  }
 }
 
 fn news(place: Town) -> Text {
