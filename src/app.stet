@@ -31,8 +31,7 @@ pub type App {
   pub lens: Lens? = none,  // With none, the map is colored by use.
   pub dialog: Dialog? = none,
   pub notice: Notice? = none,
-  pub keys_pressed: Int = 0,  // so that each key's notice has a timer of its own
-  bank_pen: Work = :road,     // what the pen goes back to at the end of a bridge
+  bank_pen: Work = :road,  // what the pen goes back to at the end of a bridge
 }
   claim if @is_twin_shown { @timeline.twin is not none and @pen is none }
 

@@ -7,14 +7,12 @@ import ./grid { Direction }
 import ./land { Work }
 import ./lenses { Lens }
 import ./map_view
+import ./pauses
 import ./sidebar
 import ./status
 
 // How many cells a capital letter, or Shift and an arrow, moves the cursor.
 const stride = 5
-
-// A run of [ and ] is over after this long with no key. A held key repeats sooner.
-const end_of_run = 100ms
 
 table Move | direction: Direction | arrow: Key | letter: Char | capital: Char {
   up       | :north               | :up        | 'k'          | 'K'
@@ -26,8 +24,7 @@ table Move | direction: Direction | arrow: Key | letter: Char | capital: Char {
 // This runs again after every key or timer, so it changes the state only inside a handler, such as
 // `if ui.is_pressed(…)`.
 pub fn show(edit state: App) {
-  clear_old_notice(edit state)
-  grow_twin_after_run(edit state)
+  pauses.watch(edit state)
   status.header(state)
   map_and_sidebar(state)
   status.legend(state)
@@ -45,35 +42,6 @@ pub fn show(edit state: App) {
   if ui.is_pressed(:char('?')) { state.dialog = :help }
   if ui.is_pressed(:char('i')) { state.dialog = :inspection }
   dialogs.show(edit state)
-}
-
-// A notice lasts until the next key, but doesn't hide the news for long while the years run.
-fn clear_old_notice(edit state: App) {
-  ui.intercept_keys(_ => {
-    state.notice = none
-    state.keys_pressed += 1
-    false
-  })
-
-  if state.notice is not none
-      and state.is_running
-      and not state.timeline.is_twin_behind()
-      and ui.after("notice {state.keys_pressed}", 3s) {
-    state.notice = none
-  }
-}
-
-// She waits only for the works that she stops at. Another key ends the run too, and so acts on
-// their twin, but Ctrl-C doesn't wait for it.
-fn grow_twin_after_run(edit state: App) {
-  ui.intercept_keys(event => {
-    if event is not :key(:char('[' | ']'), :plain) | :key(_, :ctrl) { state.grow_twin() }
-    false
-  })
-
-  if state.timeline.is_twin_behind() and ui.after("twin {state.keys_pressed}", end_of_run) {
-    state.grow_twin()
-  }
 }
 
 // The map gives up columns to the sidebar, but never more than half of the screen.
