@@ -1,6 +1,5 @@
 // Ends the two things that last until the next key, or until the keys have paused for a while: a
 // notice, and a run of [ and ].
-import bytes { Bytes }
 import extra/term_ui as ui
 import extra/tui { Event }
 import ./app { App }
@@ -11,29 +10,18 @@ const notice_time = 3s
 // A run of [ and ] is over after this long with no key. A held key repeats sooner.
 const end_of_run = 100ms
 
-type Keys { pressed: Int = 0 }
-
-Keys is Bytes
-
 // Call this before anything else handles keys.
 pub fn watch(edit state: App) {
-  ui.with_state(
-    "pauses",
-    "",
-    Keys {},
-    bytes.try_decode<Keys>,
-    bytes.encode_to<Keys>,
-    (edit keys) => {
-      ui.intercept_keys(event => {
-        keys.pressed += 1
-        before_key(edit state, event)
-        false
-      })
+  ui.with_state("pauses", "keys pressed", u64(0), read_count, write_count, (edit keys_pressed) => {
+    ui.intercept_keys(event => {
+      keys_pressed += 1
+      before_key(edit state, event)
+      false
+    })
 
-      // Each key makes this a new component, so its timers start again.
-      ui.component("after key {keys.pressed}", () => while_paused(edit state))
-    },
-  )
+    // Each key makes this a new component, so both of its timers start again.
+    ui.component("after key {keys_pressed}", () => while_paused(edit state))
+  })
 }
 
 // She waits only for the works that she stops at. Another key ends the run, and so acts on their
@@ -51,3 +39,7 @@ fn while_paused(edit state: App) {
     state.notice = none
   }
 }
+
+// A component keeps its state as bytes.
+fn read_count(kept: [u8]) -> u64? { kept.le64(0) }
+fn write_count(count: u64, edit kept: List<u8>) { kept.put_le64(count) }
