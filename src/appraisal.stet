@@ -9,10 +9,23 @@ import ./tenants { Profile, Standing }
 pub const farm_rent = 8
 
 const moving_cost = 4
+
+// What a home's surroundings add or take away, in pounds. `taste` is from the household's standing.
+const shop_nearby = 4
+const river_per_taste = 2
+const quiet_per_taste = 2
+const din_per_workshop = 5
+const din_per_taste = 2  // more, for each workshop
+
 const shop_overhead = 10
+const pence_per_pound = 100
+
 const goods_price = 76
-const cheap_rent = 40
 const haul_per_minute = 3
+const yard_rent_divisor = 3  // A yard costs a third of the going rent.
+const rivals_per_pound = 8
+const cheap_rent = 40
+const thrift_divisor = 2  // A workshop keeps half of what a plot is worth above a cheap rent.
 
 pub table Factor | label: Str {
   means          | "Can afford"
@@ -127,15 +140,18 @@ fn Market.as_home(self, standing: Standing, luck: Int, commute: Size, plot: Cell
   [
     term(:means, standing.means + luck),
     term(:commute, -standing.per_minute * commute),
-    term(:shops, if near.has_shop { 4 } else { 0 }),
-    term(:river, if @map.touches(plot, :river) { 2 * standing.taste } else { 0 }),
-    term(:quiet, if is_quiet { 2 * standing.taste } else { 0 }),
-    term(:din, -(5 + 2 * standing.taste) * near.workshops),
+    term(:shops, if near.has_shop { shop_nearby } else { 0 }),
+    term(:river, if @map.touches(plot, :river) { river_per_taste * standing.taste } else { 0 }),
+    term(:quiet, if is_quiet { quiet_per_taste * standing.taste } else { 0 }),
+    term(:din, -(din_per_workshop + din_per_taste * standing.taste) * near.workshops),
   ]
 }
 
 fn Market.as_shop(self, luck: Int, plot: Cell) -> List<Term> {
-  [term(:custom, @survey.custom[plot].pence / 100), term(:overhead, luck - shop_overhead)]
+  [
+    term(:custom, @survey.custom[plot].pence / pence_per_pound),
+    term(:overhead, luck - shop_overhead),
+  ]
 }
 
 // A workshop needs a yard, which costs more where the neighbors pay more. And it's loath to pay a
@@ -144,10 +160,10 @@ fn Market.as_workshop(self, luck: Int, haul: Size, plot: Cell) -> List<Term> {
   var terms: List<Term> = [
     term(:goods, goods_price + @trade + luck),
     term(:haul, -haul_per_minute * haul),
-    term(:dear_ground, -@survey.surroundings[plot].going_rent() / 3),
+    term(:dear_ground, -@survey.surroundings[plot].going_rent() / yard_rent_divisor),
     term(:labor, -@open_jobs),
-    term(:rivals, -@workshops / 8),
+    term(:rivals, -@workshops / rivals_per_pound),
   ]
-  terms.push(term(:thrift, -max(total(terms) - cheap_rent, 0) / 2))
+  terms.push(term(:thrift, -max(total(terms) - cheap_rent, 0) / thrift_divisor))
   terms
 }

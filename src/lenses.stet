@@ -89,9 +89,15 @@ pub fn Mark.tile(self) -> Tile { tiles.tile(@symbol, :rgb(0, 0, 0), @color) }
 
 fn Lens.swatch(self, band: Size, text: Str) -> Tile {
   (red, green, blue) = colors(@ramp)[band]
-  is_light = 3 * Int(red) + 6 * Int(green) + Int(blue) > 1350
-  ink: Color = if is_light { :rgb(0, 0, 0) } else { :rgb(255, 255, 255) }
+  ink: Color = if is_light(red, green, blue) { :rgb(0, 0, 0) } else { :rgb(255, 255, 255) }
   tiles.tile(text, ink, :rgb(red, green, blue))
+}
+
+// The eye takes about 3 tenths of a color's brightness from red, 6 from green and 1 from blue.
+// Black reads better than white on anything that's a little brighter than middle gray.
+fn is_light(red: u8, green: u8, blue: u8) -> Bool {
+  brightest_for_white = 135  // of 255
+  3 * Int(red) + 6 * Int(green) + Int(blue) > 10 * brightest_for_white
 }
 
 // What doesn't fit in two columns is shown by its sign.
