@@ -32,7 +32,7 @@ pub fn list_bidders(market: Market, book: Register) -> List<Bidder> {
     stands_for(result[i], entry.key, entry.value)
   }
 
-  claim every i, bidder in result { keeps_job(market, bidder, result[..i]) }
+  claim every i, bidder in result { bids_from_due_job(market, bidder, result[..i]) }
 
   // No bid counts on a job that winning it would end.
   claim every i, bidder in result {
@@ -65,8 +65,8 @@ spec fn stands_for(bidder: Bidder, id: Size, seeker: Seeker) -> Bool {
     and bidder.prospect.plot == seeker.former_plot
 }
 
-// A household measures each plot from its job.
-spec fn keeps_job(market: Market, bidder: Bidder, earlier: [Bidder]) -> Bool {
+// A household measures each plot from its job, be that the one it has or an opening.
+spec fn bids_from_due_job(market: Market, bidder: Bidder, earlier: [Bidder]) -> Bool {
   job = due_job(market.survey, bidder, earlier)
   bidder.job == job
     and bidder.prospect.work

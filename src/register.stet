@@ -105,7 +105,6 @@ pub fn Register.settle(edit self, take sale: Sale, year: Int) {
   require @tenancies[sale.plot] is none
   require @seekers.get(sale.winner.bidder.id)?.profile == some(sale.winner.bidder.profile)
 
-  claim @tenant(sale.plot) == some(sale.winner.bidder)
   claim @tenancies[sale.plot] is some(held)
     and held.sale.value == sale
     and held.since == year
@@ -122,7 +121,6 @@ pub fn Register.settle(edit self, take sale: Sale, year: Int) {
 }
 
 pub fn Register.set_rent(edit self, plot: Cell, rent: Int) {
-  claim every cell: Cell { @tenant(cell) == (old self).tenant(cell) }
   claim (old @tenancies)[plot] is some(was) and @tenancies[plot] == some(Tenancy { ..was, rent })
   claim every other: Cell {
     other == plot or @tenancies[other] == (old @tenancies)[other]

@@ -156,10 +156,9 @@ fn open_bidding(take book: Register, market: Market, seed: Int, year: Int) -> Re
 
 // A household comes for each open job, and a workshop and up to two shops come to try their luck.
 fn choose_newcomers(book: Register, market: Market, edit rng: Rng) -> List<Profile> {
-  homes = bidding.list_openings(market.survey).size
   shops = min(book.count(:home) / households_per_shop - book.count(:shop), 2)
   var newcomers = List<Profile>()
-  for _ in 0..homes { newcomers.push(tenants.newcomer(:home, edit rng)) }
+  for _ in 0..market.open_jobs { newcomers.push(tenants.newcomer(:home, edit rng)) }
   for _ in 0..shops { newcomers.push(tenants.newcomer(:shop, edit rng)) }
   newcomers.push(tenants.newcomer(:workshop, edit rng))
   newcomers

@@ -227,6 +227,7 @@ fn check_newcomers(edit place: Town) -> (Int, Int) {
     room =
       [1, 2].count(more => 8 * (place.register.count(:shop) + more) <= place.register.count(:home))
     expect homes == place.survey.open_jobs() and shops == room
+    expect homes == bidding.list_openings(place.survey.value).size
     expect newcomers.count(use => use is :workshop) == 1
 
     (most_homes, most_shops) = (max(most_homes, homes), max(most_shops, shops))
