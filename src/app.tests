@@ -1,4 +1,5 @@
-// Plays drawn games, and compares both towns with a plain model that's written from NOTES.md.
+// Plays drawn games, and compares both towns with a plain model that's written from README.md and
+// NOTES.md.
 import random
 import ./land { Ground, Land }
 import ./model
